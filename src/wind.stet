@@ -10,3 +10,8 @@ pub data Wind { u: Component, v: Component }
 
 // Positive if b points to the left of a, negative if to the right, and 0 if they're in line.
 pub fn cross(a: Wind, b: Wind) -> Int { Int(a.u) * Int(b.v) - Int(a.v) * Int(b.u) }
+
+// The larger of the changes in the two components.
+pub fn distance(a: Wind, b: Wind) -> Int {
+  max((Int(a.u) - Int(b.u)).abs(), (Int(a.v) - Int(b.v)).abs())
+}
