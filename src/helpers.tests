@@ -1,3 +1,4 @@
+import ./grid { Grid }
 import ./wind { Wind }
 
 pub fn arrow(u: Int, v: Int) -> Wind { Wind { u: i32(u), v: i32(v) } }
@@ -7,3 +8,14 @@ pub type Slight = Int where -4 <= it <= 4
 pub data Breeze { u: Slight, v: Slight }
 
 pub fn Breeze.wind(self) -> Wind { arrow(@u, @v) }
+
+pub type Small = Int where 1 <= it <= 9
+
+// Repeats the winds until they fill the grid. With none, it's all calm.
+pub fn tiled(winds: [Wind], width: Int, height: Int) -> Grid {
+  filling = List.filled_by(width * height, i => {
+    if winds.is_empty() { arrow(0, 0) } else { winds[i % winds.size] }
+  })
+
+  Grid { width, height, decimals: 0, winds: filling }
+}

@@ -1,0 +1,53 @@
+import ./helpers { Small, arrow, tiled }
+
+fn text_of(grid: Grid, piece_size: Int) -> List<u8> {
+  var text = List<u8>()
+  write(grid, piece => text.extend(piece), piece_size)
+  text
+}
+
+fn refusal(text: [u8]) -> Text {
+  _ = parse(text) catch e { return "{e.line_number}: {e.message}" }
+  "accepted"
+}
+
+test "a grid is read with any spacing, and written with one" {
+  grid = parse("wind 2 2 1\r\n 1.5,0  -2,0.1\r\n0,0\t3.0,-4.5 \r\n\n")
+  expect grid.winds == [arrow(15, 0), arrow(-20, 1), arrow(0, 0), arrow(30, -45)]
+  expect text_of(grid, 3) == "wind 2 2 1\n1.5,0.0 -2.0,0.1\n0.0,0.0 3.0,-4.5\n".bytes
+}
+
+test "reading undoes writing" (
+  winds: List<Wind>,
+  width: Small,
+  height: Small,
+  decimals: Decimals,
+  piece_size: Small,
+) {
+  grid = Grid { ..tiled(winds, width, height), decimals }
+  expect parse(text_of(grid, piece_size)) == grid
+}
+
+test "a bad first line is refused" {
+  header = each("", "1,1", "wind 1 1", "wind 0 1 0", "wind 1 1 10", "wind 1 1 0 0", "wind -1 1 0")
+  expect refusal("{header}\n1,1\n")
+    == "1: expected `wind WIDTH HEIGHT DECIMALS`, with at most 9 decimals"
+}
+
+test "a bad row is refused, with its line number" {
+  row = each("10,10", "1,1 2,2 3,3", "1 1 2 2", "1,1,2,2", "1,1-2,2", "1,1 2,2x", "1e3,1 2,2")
+  expect refusal("wind 2 2 0\n1,1 2,2\n{row}\n") == "3: expected 2 u,v pairs, with spaces between"
+  expect refusal("wind 1 1 0\nnan,1\n") == "2: expected a number such as -12.5"
+}
+
+test "a grid that's cut short anywhere is refused" {
+  text = "wind 2 2 1\n1.5,0.0 -2.0,0.1\n0.0,0.0 3.0,-4.5\n"
+  expect refusal(text[..each(0..text.size)]) != "accepted"
+}
+
+test "a size that the file can't fill takes no memory" {
+  expect refusal("wind 2000000000 1 0\n1,1\n")
+    == "1: the file is too short for 2000000000 by 1 winds"
+  expect refusal("wind 1 2000000000 0\n1,1\n")
+    == "1: the height is 2000000000, but the count of rows is 1"
+}
