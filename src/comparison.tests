@@ -1,0 +1,59 @@
+import ./helpers { Breeze, Small, arrow, tiled }
+
+fn cell(northwest: Wind, northeast: Wind, southwest: Wind, southeast: Wind) -> Grid {
+  tiled([northwest, northeast, southwest, southeast], 2, 2)
+}
+
+fn outcomes(before: Grid, after: Grid) -> List<Outcome> {
+  found = compare(before, after)
+  Outcome.all.flat_map(outcome => List.filled(found.outcomes[Int(outcome)], outcome))
+}
+
+test "each outcome is told apart" {
+  saddle = cell(arrow(-3, -1), arrow(1, -1), arrow(-3, 3), arrow(1, 3))
+  nudged = cell(arrow(-3, -1), arrow(2, -1), arrow(-3, 3), arrow(1, 3))
+  source = cell(arrow(-3, 1), arrow(1, 1), arrow(-3, -3), arrow(1, -3))
+  steady = tiled([arrow(1, 0)], 2, 2)
+  expect outcomes(saddle, saddle) == [:kept]
+  expect outcomes(saddle, nudged) == [:disturbed]
+  expect outcomes(saddle, source) == [:changed]
+  expect outcomes(steady, saddle) == [:created]
+  expect outcomes(saddle, steady) == [:erased]
+  expect outcomes(steady, steady) == []
+
+  expect compare(saddle, saddle).keeps_every_center()
+  expect not compare(saddle, each(nudged, source, steady)).keeps_every_center()
+  expect not compare(steady, saddle).keeps_every_center()
+}
+
+test "a calm sea is counted, but not listed" {
+  sea = tiled([], 4, 3)
+  found = compare(sea, sea)
+  expect found.kinds_before[Int(Kind.flat)] == 12 and found.kinds_after[Int(Kind.flat)] == 12
+  expect found.triangles == []
+}
+
+test "skipping cells and sharing out rows changes nothing" (
+  first: List<Breeze>,
+  second: List<Breeze>,
+  width: Small,
+  height: Small,
+) {
+  before = tiled(first.map(breeze => breeze.wind()), width, height)
+  after = tiled(second.map(breeze => breeze.wind()), width, height)
+
+  var expected = Comparison {}
+  for i, wind in before.winds {
+    for error in [wind.u - after.winds[i].u, wind.v - after.winds[i].v] {
+      expected.largest_error = max(expected.largest_error, Int(error).abs())
+    }
+
+    if i % width == width - 1 or i / width == height - 1 { continue }
+    for half in Half.all {
+      triangle = Triangle { x: u32(i % width), y: u32(i / width), half }
+      expected.add_triangle(triangle, triangle.corners(before), triangle.corners(after))
+    }
+  }
+
+  expect compare(before, after) == expected
+}
