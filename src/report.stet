@@ -1,0 +1,42 @@
+// The comparison, as text for people: a line for each center, and then the totals.
+import ./centers { Kind, Triangle }
+import ./comparison { Comparison, Outcome }
+import ./grid { Grid }
+import ./numbers
+
+pub fn write<E>(found: Comparison, before: Grid, after: Grid, add: fn([u8]) fails E) {
+  for triangle in found.triangles {
+    name = "cell {triangle.x},{triangle.y} {triangle.half.name}"
+    add("{name}: {describe(triangle, before)} -> {describe(triangle, after)}\n")
+  }
+
+  if not found.triangles.is_empty() { add("\n") }
+  add(totals(found))
+  add("largest error: {numbers.to_text(found.largest_error, before.decimals)}\n")
+}
+
+fn describe(triangle: Triangle, grid: Grid) -> Text {
+  corners = triangle.corners(grid)
+  kind = corners.kind(triangle.half) else return "nothing"
+  if kind is :flat { return kind.title }
+
+  place = triangle.place(corners)
+  border = if place.is_on_border { " (borderline)" } else { "" }
+  "{kind.title} at {place.x.to_fixed(3)},{place.y.to_fixed(3)}{border}"
+}
+
+fn totals(found: Comparison) -> Text {
+  var text = table_row("triangles with", "before", "after")
+  for kind in Kind.all {
+    (before, after) = (found.kinds_before[Int(kind)], found.kinds_after[Int(kind)])
+    if before > 0 or after > 0 { text.add(table_row(kind.title, "{before}", "{after}")) }
+  }
+
+  text.add(table_row("any calm point", "{found.kinds_before.sum()}", "{found.kinds_after.sum()}"))
+  outcomes = Outcome.all.map(outcome => "{found.outcomes[Int(outcome)]} {outcome.title}")
+  "{text}\n{outcomes.join(", ")}\n"
+}
+
+fn table_row(title: Str, before: Str, after: Str) -> Text {
+  "{title.pad_end(24)} {before.pad_start(9)} {after.pad_start(9)}\n"
+}
