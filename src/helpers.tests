@@ -1,3 +1,4 @@
+import random
 import ./grid { Grid }
 import ./wind { Wind }
 
@@ -18,4 +19,21 @@ pub fn tiled(winds: [Wind], width: Int, height: Int) -> Grid {
   })
 
   Grid { width, height, decimals: 0, winds: filling }
+}
+
+// A westerly with a storm and a saddle in it, and a little noise.
+pub fn stormy(width: Int, height: Int) -> Grid {
+  var rng = random.new(1)
+  winds = List.filled_by(width * height, i => {
+    east = 12.0 * F64(i % width) / F64(width) - 6.1
+    north = 6.1 - 12.0 * F64(i / width) / F64(height)
+    swirl = 4000.0 / (1.0 + east * east + north * north)
+    (u, v) = (900.0 - swirl * north, swirl * east)
+    arrow(
+      u.to_int_clamped(-9999, 9999) + rng.below(9),
+      v.to_int_clamped(-9999, 9999) + rng.below(9),
+    )
+  })
+
+  Grid { width, height, decimals: 2, winds }
 }
