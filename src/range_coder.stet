@@ -2,7 +2,7 @@
 // finding a symbol and learning from it take a few instructions and no branches.
 
 pub type Symbol = Int where 0 <= it < 16
-pub type Damaged {}
+pub data Damaged {}
 
 const total_bits = 15
 const total = 1 << total_bits
