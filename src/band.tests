@@ -1,0 +1,48 @@
+import ./helpers { Breeze, Small, arrow, stormy, tiled }
+import ./rounding
+
+fn decoded(bytes: [u8], size: Size, width: Side, max_error: MaxError) -> List<Wind> {
+  var winds = List.filled(size, arrow(0, 0))
+  decode(bytes, width, max_error, edit winds)
+  winds
+}
+
+fn expect_round_trip(winds: [Wind], width: Side, max_error: MaxError) {
+  expect decoded(encode(winds, width, max_error), winds.size, width, max_error) == winds
+}
+
+test "any winds come back exactly" (winds: List<Wind>, width: Small, max_error: MaxError) {
+  expect_round_trip(tiled(winds, width, 3).winds, width, max_error)
+}
+
+test "light winds come back exactly" (breezes: List<Breeze>, width: Small, max_error: Small) {
+  expect_round_trip(tiled(breezes.map(breeze => breeze.wind()), width, 3).winds, width, max_error)
+}
+
+test "a wind whose nearest wide step has ten digits comes back exactly" {
+  expect_round_trip([arrow(999_999_999, -999_999_999)], 1, each(3, 300_000_000, 999_999_998))
+}
+
+test "rounded winds take under a third of the bytes" {
+  grid = stormy(60, 50)
+  rounded = rounding.round(grid, 20)
+  expect 3 * encode(rounded.winds, 60, 20).size < encode(grid.winds, 60, 20).size
+  expect_round_trip(rounded.winds, 60, 20)
+}
+
+test "a calm sea, which is the densest band, is within the limit for its size" {
+  sea = tiled([], 400, 400)
+  expect sea.winds.size <= max_winds(encode(sea.winds, 400, 5))
+}
+
+test "a damaged band gives winds or a failure" (
+  winds: List<Wind>,
+  max_error: MaxError,
+  at: u16,
+  byte: u8,
+) {
+  var bytes = encode(tiled(winds, 3, 3).winds, 3, max_error)
+  bytes[Int(at) % bytes.size] = byte
+  result = decoded(bytes, 9, 3, max_error) catch Damaged(_) { return }
+  expect result.size == 9
+}
