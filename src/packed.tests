@@ -1,0 +1,59 @@
+import ./helpers { Small, stormy, tiled }
+import ./rounding
+
+fn rounded_storm() -> Grid { rounding.round(stormy(8, 6), 50) }
+
+fn sample() -> List<u8> { encode_in_bands(rounded_storm(), 50, 4) }
+
+fn with_new_checksum(take bytes: List<u8>) -> List<u8> {
+  end = bytes.size - 4
+  bytes.store_le32(end, crc.crc32(0, bytes[..end]))
+  bytes
+}
+
+test "decoding undoes encoding" (
+  winds: List<Wind>,
+  width: Small,
+  height: Small,
+  decimals: Decimals,
+  max_error: MaxError,
+  band_rows: Small,
+) {
+  grid = Grid { ..tiled(winds, width, height), decimals }
+  expect decode(encode_in_bands(grid, max_error, band_rows)) == grid
+}
+
+test "a changed bit is refused, wherever it is" {
+  bytes = sample()
+  for bit in 0..8 * bytes.size {
+    var damaged = copy bytes
+    damaged[bit / 8] ^= u8(1) << (bit % 8)
+    if bit < 32 {
+      expect decode(damaged) fails :not_packed
+    } else {
+      expect decode(damaged) fails :bad_checksum
+    }
+  }
+}
+
+test "a file that's cut short or added to is refused" {
+  bytes = sample()
+  for size in 4..bytes.size { expect decode(bytes[..size]) fails :bad_checksum }
+  expect decode(bytes + [0]) fails :bad_checksum
+  expect decode(with_new_checksum(bytes + [0])) fails :malformed
+}
+
+test "a forged size takes no memory" {
+  var bytes = sample()
+  for at in [4, 8, 12] { bytes.store_le32(at, 2_000_000_000) }
+  expect decode(with_new_checksum(bytes)) fails :malformed
+}
+
+test "a forged file gives a grid or is refused" (changes: List<(u8, u8)>) {
+  var bytes = sample()
+  for (at, byte) in changes.first_items(3) { bytes[4 + Int(at) % (bytes.size - 4)] = byte }
+  _ = decode(with_new_checksum(bytes)) catch problem {
+    expect problem is :malformed
+    return
+  }
+}
