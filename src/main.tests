@@ -1,5 +1,7 @@
 // These tests run the real main on a simulated machine.
-import server/scenarios { CommandResult, run_command }
+import server/scenarios {
+  CommandResult, check_all_or_nothing, read_file, read_file_bytes, run_command, write_file,
+}
 
 // A storm in the west, and a saddle to its east.
 const storm = """
@@ -72,5 +74,87 @@ test "compare refuses grids that it can't read or match" with scenarios {
       == refusal("gappy: line 2: expected a number such as -12.5")
     expect run_command("compare storm calm")
       == refusal("the grids need the same width, height and decimals")
+  })
+}
+
+test "pack reports the centers, and unpack gives the winds that it compared" with scenarios {
+  comparison = """
+    cell 0,1 upper: counterclockwise inflow at 0.509,1.138 -> counterclockwise inflow at 0.509,1.138
+    cell 2,1 upper: saddle at 2.372,1.266 -> saddle at 2.372,1.266
+
+    triangles with              before     after
+    saddle                           1         1
+    counterclockwise inflow          1         1
+    any calm point                   2         2
+
+    2 kept exactly, 0 disturbed, 0 changed in type, 0 created, 0 erased
+    largest error: 0.45
+
+    """
+
+  // The six corners of the two centers are exact, and the rest are multiples of 1.01.
+  unpacked = """
+    wind 4 3 2
+    -4.04,-5.05 -5.05,4.04 -5.05,3.03 -5.05,-6.06
+    -0.40,-4.70 -0.70,4.40 -0.90,3.10 -1.20,-5.60
+    4.04,-4.04 3.30,4.90 3.03,4.04 2.60,-5.10
+
+    """
+
+  with_tool(() => {
+    result = run_command("pack storm small --max-error 0.5")
+    size = (read_file_bytes("small") else []).size
+    bits = (F64(size) / 3.0).to_fixed(2)
+    expect result == CommandResult {
+      stdout: "{comparison}packed size: {size} bytes, or {bits} bits for each component\n",
+    }
+
+    expect run_command("unpack small out") == CommandResult {}
+    expect read_file("out") == unpacked
+    expect run_command("compare storm out") == CommandResult { stdout: comparison }
+  })
+}
+
+test "a limit finer than the grid's digits gives back the same text" with scenarios {
+  with_tool(() => {
+    expect run_command("pack -e 0.009 storm small").exit_code == 0
+    expect run_command("unpack small out").exit_code == 0
+    expect read_file("out") == storm
+  })
+}
+
+test "a command that's refused writes nothing" with scenarios {
+  with_tool(() => {
+    expect run_command("pack storm out").exit_code == 2
+    expect run_command("pack storm out -e=-1")
+      == refusal("--max-error: expected a number such as 0.25")
+    expect run_command("pack storm out -e 10000000") == refusal(
+      "--max-error: a number needs more than nine digits, counting all of the grid's decimals"
+    )
+    expect run_command("pack gappy out -e 1")
+      == refusal("gappy: line 2: expected a number such as -12.5")
+    expect run_command("unpack storm out") == refusal("storm: this isn't a packed field")
+
+    expect run_command("pack storm small -e 1").exit_code == 0
+    write_file("cut", (read_file_bytes("small") else []).first_items(30))
+    expect run_command("unpack cut out") == refusal("cut: the packed field is damaged or cut short")
+    expect read_file("out") is none
+  })
+}
+
+test "an input is never overwritten" with scenarios {
+  with_tool(() => {
+    expect run_command("pack storm ./storm -e 1")
+      == refusal("./storm: the output would replace the input")
+    expect run_command("unpack storm storm") == refusal("storm: the output would replace the input")
+    expect read_file("storm") == storm
+  })
+}
+
+test "whatever fails, an output is whole or isn't there" with scenarios {
+  command = each("pack storm out -e 0.5", "unpack small out")
+  with_tool(() => {
+    expect run_command("pack storm small -e 1").exit_code == 0
+    check_all_or_nothing(command)
   })
 }

@@ -76,3 +76,13 @@ pub fn to_text(value: Size, decimals: Decimals) -> Text {
   unit = powers_of_ten[decimals]
   if decimals == 0 { "{value}" } else { "{value / unit}.{(value % unit).zero_pad(decimals)}" }
 }
+
+// Reads an error limit. Winds have no finer digits than the grid's, so the limit's are dropped.
+pub fn read_limit(text: Str, decimals: Decimals) -> Component {
+  (whole, fraction) = text.cut('.')
+  digits = whole + (fraction else "")
+  if digits.is_empty() or not digits.bytes.all(c => c.is_digit()) { fail Problem.not_a_number }
+
+  var at: Size = 0
+  read("0{whole}.{(fraction else "").first_bytes(decimals)}", edit at, decimals)
+}

@@ -47,3 +47,12 @@ test "writing matches a plain version, and reading undoes it" (
   expect written(value, decimals) == "{sign}{size / unit}{fraction}"
   expect read_all(written(value, decimals), decimals) == value
 }
+
+test "a limit is never rounded up" {
+  expect read_limit("0.5", 2) == 50
+  expect read_limit("0.0199", 2) == 1
+  expect read_limit(".9", 0) == 0
+  expect read_limit("3", 1) == 30
+  expect read_limit(each("", ".", "-1", "1e-3", "0.50x", "1.2.3"), 2) fails Problem.not_a_number
+  expect read_limit("10000000", 2) fails Problem.too_large
+}

@@ -15,6 +15,11 @@ pub fn write<E>(found: Comparison, before: Grid, after: Grid, add: fn([u8]) fail
   add("largest error: {numbers.to_text(found.largest_error, before.decimals)}\n")
 }
 
+pub fn size_line(grid: Grid, packed_size: Size) -> Text {
+  bits = 8.0 * F64(packed_size) / F64(2 * grid.winds.size)
+  "packed size: {packed_size} bytes, or {bits.to_fixed(2)} bits for each component\n"
+}
+
 fn describe(triangle: Triangle, grid: Grid) -> Text {
   corners = triangle.corners(grid)
   kind = corners.kind(triangle.half) else return "nothing"

@@ -1,0 +1,28 @@
+// Packs a grid, and checks the very bytes that will be saved.
+import ./comparison { Comparison }
+import ./grid { Grid }
+import ./packed
+import ./rounding
+import ./steps { MaxError }
+
+// Only `pack` can make one. `decoded` is read back from `bytes`, and `found` compares it with the
+// original.
+pub type Packing {
+  pub readonly bytes: List<u8>,
+  pub readonly decoded: Grid,
+  pub readonly found: Comparison,
+}
+
+pub fn pack(grid: Grid, max_error: MaxError) -> Packing {
+  claim result.found.keeps_every_center() and result.found.largest_error <= max_error
+
+  bytes = packed.encode(rounding.round(grid, max_error), max_error)
+  decoded = packed.decode(bytes) catch problem {
+    panic("a new packed field is unreadable: {problem.message}")
+  }
+
+  found = comparison.compare(grid, decoded)
+  if not found.keeps_every_center() { panic("packing changed a center") }
+  if found.largest_error > max_error { panic("packing broke the error limit") }
+  Packing { bytes, decoded, found }
+}
