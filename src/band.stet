@@ -43,9 +43,9 @@ pub fn decode(bytes: [u8], width: Side, max_error: MaxError, edit winds: [Wind])
   vs = plane.decode(v_bytes, winds.size, width)
 
   step = step_at(0, max_error)
-  var decoder = Decoder.new(corrections), models = CorrectionModels.new(), done = 0
+  var decoder = Decoder.new(corrections), history = History.new(), done = 0
   loop {
-    gap = decoder.get_number(edit models.gap)
+    gap = decoder.get_number(edit history.gap_model())
     if gap > winds.size - done { fail Damaged {} }
     for i in done..done + gap {
       winds[i] = Wind { u: scaled(us[i], step), v: scaled(vs[i], step) }
@@ -54,10 +54,13 @@ pub fn decode(bytes: [u8], width: Side, max_error: MaxError, edit winds: [Wind])
     done += gap
     if done == winds.size { break }
 
-    level = Level.of(decoder.get_number(edit models.level)) else fail Damaged {}
+    history.note_gap(gap)
+    level = Level.of(decoder.get_number(edit history.level_model())) else fail Damaged {}
+    history.note_level(level)
     fine = step_at(level, max_error)
-    u = get_correction(edit decoder, edit models.change[level], us[done], step, fine)
-    v = get_correction(edit decoder, edit models.change[level], vs[done], step, fine)
+    (near_u, near_v) = history.expected(winds[..done], us[done] * step, vs[done] * step)
+    u = get_change(edit decoder, edit history.change_model(), near_u, fine)
+    v = get_change(edit decoder, edit history.change_model(), near_v, fine)
     winds[done] = Wind { u, v }
     done += 1
   }
@@ -69,43 +72,81 @@ inline fn scaled(count: Int, step: Step) -> Component {
   Component.of(count * step) else fail Damaged {}
 }
 
-data CorrectionModels { gap: Model, level: Model, change: [Model; 31] }
-
-fn CorrectionModels.new() -> CorrectionModels {
-  CorrectionModels { gap: Model.new(), level: Model.new(), change: [Model.new(); 31] }
-}
-
 // Each correction has the count of winds since the last, a level, and a change in each component in
 // that level's steps. One more count reaches the end of the band.
 fn encode_corrections(winds: [Wind], corrected: [Int], max_error: MaxError) -> List<u8> {
   step = step_at(0, max_error)
-  var encoder = Encoder.new(), models = CorrectionModels.new(), done = 0
+  var encoder = Encoder.new(), history = History.new(), done = 0
   for i in corrected {
-    level = widest_level(winds[i], max_error)
+    wind = winds[i]
+    encoder.put_number(edit history.gap_model(), i - done)
+    history.note_gap(i - done)
+    level = widest_level(wind, max_error)
+    encoder.put_number(edit history.level_model(), level)
+    history.note_level(level)
     fine = step_at(level, max_error)
-    encoder.put_number(edit models.gap, i - done)
-    encoder.put_number(edit models.level, level)
-    for value in [winds[i].u, winds[i].v] {
-      change = value / fine - in_fine_steps(nearest_count(value, step), step, fine)
-      encoder.put_number(edit models.change[level], Int(leb128.zigzag(change)))
-    }
-
+    (u, v) = (nearest_count(wind.u, step), nearest_count(wind.v, step))
+    (near_u, near_v) = history.expected(winds[..i], u * step, v * step)
+    put_change(edit encoder, edit history.change_model(), near_u, fine, wind.u)
+    put_change(edit encoder, edit history.change_model(), near_v, fine, wind.v)
     done = i + 1
   }
 
-  encoder.put_number(edit models.gap, winds.size - done)
+  encoder.put_number(edit history.gap_model(), winds.size - done)
   encoder.finish()
 }
 
-fn get_correction(
-  edit decoder: Decoder,
-  edit model: Model,
-  count: Component,
-  step: Step,
-  fine: Step,
-) -> Component {
+fn put_change(edit encoder: Encoder, edit model: Model, near: Int, fine: Step, value: Component) {
+  encoder.put_number(edit model, Int(leb128.zigzag(value / fine - in_steps(near, fine))))
+}
+
+fn get_change(edit decoder: Decoder, edit model: Model, near: Int, fine: Step) -> Component {
   change = leb128.from_zigzag(u64(decoder.get_number(edit model)))
-  scaled(Component.of(in_fine_steps(count, step, fine) + change) else fail Damaged {}, fine)
+  scaled(Component.of(in_steps(near, fine) + change) else fail Damaged {}, fine)
+}
+
+fn in_steps(value: Int, step: Step) -> Int { (value + step / 2).floor_div(step) }
+
+// What the earlier corrections say about the next. Where the wind is lighter than the error limit,
+// they come in long runs, and each is much like the one before.
+type History {
+  is_in_run: Bool,
+  level: Level,
+  is_same_level: Bool,
+  gaps: [Model; 2],
+  levels: [Model; 31],
+  changes: [[Model; 31]; 2],
+}
+
+fn History.new() -> History {
+  History {
+    is_in_run: false,
+    level: 0,
+    is_same_level: false,
+    gaps: [Model.new(); 2],
+    levels: [Model.new(); 31],
+    changes: [[Model.new(); 31]; 2],
+  }
+}
+
+fn History.gap_model(self) -> edit Model { @gaps[Int(@is_in_run)] }
+
+fn History.level_model(self) -> edit Model {
+  @levels[if @is_in_run { @level } else { 0 }]
+}
+
+fn History.change_model(self) -> edit Model { @changes[Int(@is_in_run and @is_same_level)][@level] }
+
+fn History.note_gap(edit self, gap: Int) { @is_in_run = gap == 0 }
+
+fn History.note_level(edit self, level: Level) {
+  @is_same_level = level == @level
+  @level = level
+}
+
+// In a run, a wind is expected to be like the last. Otherwise it's near the planes' u and v.
+fn History.expected(self, earlier: [Wind], u: Int, v: Int) -> (Int, Int) {
+  if @is_in_run and earlier.last() is some(last) { (last.u, last.v) } else { (u, v) }
 }
 
 // Returns the first level whose step divides both components.
@@ -116,8 +157,4 @@ fn widest_level(wind: Wind, max_error: MaxError) -> Level {
   }
 
   30
-}
-
-fn in_fine_steps(count: Int, step: Step, fine: Step) -> Int {
-  (count * step + fine / 2).floor_div(fine)
 }

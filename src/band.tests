@@ -46,3 +46,11 @@ test "a damaged band gives winds or a failure" (
   result = decoded(bytes, 9, 3, max_error) catch Damaged(_) { return }
   expect result.size == 9
 }
+
+test "a wide patch of wind that's lighter than the limit takes under three bits a wind" {
+  winds = List.filled_by(4000, i => arrow(30 + i % 100 / 5, i / 100 - 20))
+  rounded = rounding.round(tiled(winds, 100, 40), 500).winds
+  expect rounded.all(wind => wind.u % 1001 != 0)
+  expect encode(rounded, 100, 500).size < 4000 * 3 / 8
+  expect_round_trip(rounded, 100, 500)
+}
