@@ -15,6 +15,8 @@ pub type Packing {
 
 pub fn pack(grid: Grid, max_error: MaxError) -> Packing {
   claim result.found.keeps_every_center() and result.found.largest_error <= max_error
+  claim packed.decode(result.bytes) == result.decoded
+  claim comparison.compare(grid, result.decoded) == result.found
 
   bytes = packed.encode(rounding.round(grid, max_error), max_error)
   decoded = packed.decode(bytes) catch problem {

@@ -5,10 +5,15 @@
 // neighbors are now, and it may use all of it.
 import ./grid { Grid, Side }
 import ./leeway { leeway }
+import ./promises { is_within, keeps_centers }
 import ./steps { MaxError, nearest_count, step_at }
 import ./wind { Component, Wind, distance }
 
 pub fn round(grid: Grid, max_error: MaxError) -> Grid {
+  claim result.width == grid.width, result.height == grid.height, result.decimals == grid.decimals
+  claim keeps_centers(grid.winds, result.winds, 0, grid.width)
+  claim is_within(grid.winds, result.winds, max_error)
+
   // This doesn't depend on the count of cores, so neither does the result.
   round_in_stretches(grid, max_error, max(128 * grid.width, 1 << 16))
 }
@@ -16,6 +21,9 @@ pub fn round(grid: Grid, max_error: MaxError) -> Grid {
 // `stretch` is how many winds a core takes at a time.
 fn round_in_stretches(grid: Grid, max_error: MaxError, stretch: Int) -> Grid {
   require stretch > 0
+  claim result.width == grid.width, result.height == grid.height, result.decimals == grid.decimals
+  claim keeps_centers(grid.winds, result.winds, 0, grid.width)
+  claim is_within(grid.winds, result.winds, max_error)
 
   // A wind's neighbors are no further than this from it in the list.
   reach = grid.width + 1
@@ -23,22 +31,76 @@ fn round_in_stretches(grid: Grid, max_error: MaxError, stretch: Int) -> Grid {
   // Each core leaves the ends of its stretch alone, so that no two of them share a triangle.
   var winds = copy grid.winds
   winds.parallel_chunks(stretch, (start, edit part) => {
-    for i in reach..part.size - reach { round_one(edit part, start, grid.width, i, max_error) }
+    invariant keeps_centers(grid.winds, winds, 0, grid.width)
+    invariant is_within(grid.winds, winds, max_error)
+    invariant every i in 0..winds.size {
+      if i >= start or is_near_an_end(i, winds.size, stretch, reach) { winds[i] == grid.winds[i] }
+    }
+
+    round_span(edit part, start, grid.width, reach, part.size - reach, max_error)
   })
 
-  for start in 0..winds.size by stretch {
-    end = min(start + stretch, winds.size)
-    for i in start..min(start + reach, end) { round_one(edit winds, 0, grid.width, i, max_error) }
-    for i in max(start + reach, end - reach)..end {
-      round_one(edit winds, 0, grid.width, i, max_error)
+  // The ends are then rounded by one core.
+  for index in 0..winds.size.ceil_div(stretch) {
+    invariant keeps_centers(grid.winds, winds, 0, grid.width)
+    invariant is_within(grid.winds, winds, max_error)
+    invariant every i in index * stretch..winds.size {
+      if is_near_an_end(i, winds.size, stretch, reach) { winds[i] == grid.winds[i] }
     }
+
+    start = index * stretch
+    end = min(start + stretch, winds.size)
+    prove every i in start..end { i % stretch == i - start }
+    round_span(edit winds, 0, grid.width, start, min(start + reach, end), max_error)
+    round_span(edit winds, 0, grid.width, max(start + reach, end - reach), end, max_error)
   }
 
   Grid { width: grid.width, height: grid.height, decimals: grid.decimals, winds }
 }
 
-// `winds` is the part of a grid's list that begins at `start`.
+// Whether the wind at i is left for the second pass.
+spec fn is_near_an_end(i: Int, size: Int, stretch: Int, reach: Int) -> Bool {
+  require stretch > 0
+
+  i % stretch < reach or i % stretch >= stretch - reach or i >= size - reach
+}
+
+// Rounds the winds from `from` up to `to`. `winds` is the part of a grid's list that begins at
+// `start`.
+fn round_span(
+  edit winds: [Wind],
+  start: Size,
+  width: Side,
+  from: Size,
+  to: Int,
+  max_error: MaxError,
+) {
+  require to <= winds.size
+  claim keeps_centers(old winds, winds, start, width)
+  claim is_within(old winds, winds, max_error)
+  claim every k in 0..winds.size {
+    if k < from or k >= to { winds[k] == (old winds)[k] }
+  }
+
+  for i in from..to {
+    invariant keeps_centers(old winds, winds, start, width)
+    invariant is_within(old winds, winds, max_error)
+    invariant every k in 0..winds.size {
+      if k < from or k >= i { winds[k] == (old winds)[k] }
+    }
+
+    round_one(edit winds, start, width, i, max_error)
+  }
+}
+
 inline fn round_one(edit winds: [Wind], start: Size, width: Side, i: Int, max_error: MaxError) {
+  require 0 <= i < winds.size
+  claim keeps_centers(old winds, winds, start, width)
+  claim distance(winds[i], (old winds)[i]) <= max_error
+  claim every k in 0..winds.size {
+    if k != i { winds[k] == (old winds)[k] }
+  }
+
   room = if is_steady(winds, width, i, max_error) {
     max_error
   } else {
@@ -100,6 +162,9 @@ fn is_cell(i: Int, size: Size, start: Size, width: Side) -> Bool {
 
 // Rounds a wind to the widest step that moves it no further than `room`.
 inline fn round_within(wind: Wind, room: Int, max_error: MaxError) -> Wind {
+  require room >= 0
+  claim distance(result, wind) <= room
+
   for level in 0..30 {
     step = step_at(level, max_error)
     u = Component.of(nearest_count(wind.u, step) * step) else continue

@@ -1,0 +1,38 @@
+// What rounding promises, in the words that its claims use. None of this is ever run.
+import ./calm { has_calm_point }
+import ./grid { Side }
+import ./steps { MaxError }
+import ./wind { Wind, distance }
+
+// Whether both triangles of every cell are kept. The lists are the part of a grid's that begins at
+// `start`.
+pub spec fn keeps_centers(before: [Wind], after: [Wind], start: Size, width: Side) -> Bool {
+  after.size == before.size and every i in 0..before.size - width - 1 {
+    if not is_on_east_edge(start + i, width) {
+      keeps_triangle(before, after, i, i + width + 1, i + 1)
+        and keeps_triangle(before, after, i, i + width + 1, i + width)
+    }
+  }
+}
+
+// A triangle with a calm point has exactly the same corners as before, and one without has gained
+// none.
+spec fn keeps_triangle(before: [Wind], after: [Wind], a: Int, b: Int, c: Int) -> Bool {
+  require after.size == before.size,
+    0 <= a < before.size,
+    0 <= b < before.size,
+    0 <= c < before.size
+
+  if has_calm_point(before[a], before[b], before[c]) {
+    after[a] == before[a] and after[b] == before[b] and after[c] == before[c]
+  } else {
+    not has_calm_point(after[a], after[b], after[c])
+  }
+}
+
+spec fn is_on_east_edge(i: Int, width: Side) -> Bool { (i + 1) % width == 0 }
+
+pub spec fn is_within(before: [Wind], after: [Wind], max_error: MaxError) -> Bool {
+  after.size == before.size
+    and every i in 0..before.size { distance(after[i], before[i]) <= max_error }
+}
