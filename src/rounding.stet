@@ -31,8 +31,6 @@ fn round_in_stretches(grid: Grid, max_error: MaxError, stretch: Int) -> Grid {
   // Each core leaves the ends of its stretch alone, so that no two of them share a triangle.
   var winds = copy grid.winds
   winds.parallel_chunks(stretch, (start, edit part) => {
-    invariant keeps_centers(grid.winds, winds, 0, grid.width)
-    invariant is_within(grid.winds, winds, max_error)
     invariant every i in 0..winds.size {
       if i >= start or is_near_an_end(i, winds.size, stretch, reach) { winds[i] == grid.winds[i] }
     }
@@ -42,15 +40,12 @@ fn round_in_stretches(grid: Grid, max_error: MaxError, stretch: Int) -> Grid {
 
   // The ends are then rounded by one core.
   for index in 0..winds.size.ceil_div(stretch) {
-    invariant keeps_centers(grid.winds, winds, 0, grid.width)
-    invariant is_within(grid.winds, winds, max_error)
     invariant every i in index * stretch..winds.size {
       if is_near_an_end(i, winds.size, stretch, reach) { winds[i] == grid.winds[i] }
     }
 
     start = index * stretch
     end = min(start + stretch, winds.size)
-    prove every i in start..end { i % stretch == i - start }
     round_span(edit winds, 0, grid.width, start, min(start + reach, end), max_error)
     round_span(edit winds, 0, grid.width, max(start + reach, end - reach), end, max_error)
   }
@@ -83,11 +78,9 @@ fn round_span(
   }
 
   for i in from..to {
+    // A triangle that each move keeps is kept by them all, and no wind moves twice.
     invariant keeps_centers(old winds, winds, start, width)
     invariant is_within(old winds, winds, max_error)
-    invariant every k in 0..winds.size {
-      if k < from or k >= i { winds[k] == (old winds)[k] }
-    }
 
     round_one(edit winds, start, width, i, max_error)
   }

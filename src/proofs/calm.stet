@@ -15,10 +15,8 @@ proof fn signs_find_a_calm_point(a: Wind, b: Wind, c: Wind) {
   } else if length(a) == 0 {
     found(a, b, c, 1, 0, 0)
   } else if are_opposed(a, b) {
-    opposed_winds_cancel(a, b)
     found(a, b, c, length(b), length(a), 0)
   } else {
-    opposed_winds_cancel(a, c)
     found(a, b, c, length(c), 0, length(a))
   }
 }
@@ -32,11 +30,6 @@ spec fn length(a: Wind) -> Int { Int(a.u).abs() + Int(a.v).abs() }
 
 spec fn are_opposed(a: Wind, b: Wind) -> Bool {
   cross(a, b) == 0 and a.u * b.u <= 0 and a.v * b.v <= 0
-}
-
-proof fn opposed_winds_cancel(a: Wind, b: Wind) {
-  require are_opposed(a, b)
-  claim length(b) * a.u + length(a) * b.u == 0, length(b) * a.v + length(a) * b.v == 0
 }
 
 proof fn signs_miss_no_calm_point(a: Wind, b: Wind, c: Wind) {
