@@ -1,4 +1,5 @@
-import ./helpers { Small, stormy, tiled }
+import codec
+import ./helpers { Small, arrow, stormy, tiled }
 import ./rounding
 
 fn rounded_storm() -> Grid { rounding.round(stormy(8, 6), 50) }
@@ -56,4 +57,24 @@ test "a forged file gives a grid or is refused" (changes: List<(u8, u8)>) {
     expect problem is :malformed
     return
   }
+}
+
+// It has two bands, a run of corrections and differences of every size.
+fn first_version_grid() -> Grid {
+  winds = List.filled_by(24, i => {
+    if i % 7 < 2 { arrow(i * i * i * i, -i) } else { arrow(11 * i, 33 - 11 * (i / 4)) }
+  })
+
+  Grid { ..tiled(winds, 4, 6), decimals: 2 }
+}
+
+// If this fails, the files that people have kept can't be read. Give the new format a new magic.
+test "a file from the first version still decodes" {
+  lines = [
+    "5343503104000000060000000400000005000000023b18010fa3b5562a1edff57ed2feca758a601ce55d8de0",
+    "8d94800c051225844928476a1f7f60001459edf1889b2dde0ffe613485d14e709800000000271400ff3062cc",
+    "380b4b831e4d063e1fd4aaa000000008007045c10dff9000089db7ff137cff49a006ee2a25",
+  ]
+
+  expect decode(codec.from_hex(lines.join("")) else panic("it's hex")) == first_version_grid()
 }
