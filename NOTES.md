@@ -8,6 +8,9 @@
   such as -9999 is taken for a wind.
 - **Which way do the rows run?** They're taken to run from north to south, in square cells. With
   another layout every center is still kept, but the report may give it the wrong name.
+- **What's an undecidable borderline case?** It's taken to be a triangle with a cross product of 0, in
+  which no other sign test rules a calm point out. A steady wind's cross products are 0 too, but it's
+  plainly never calm, so it's rounded as usual.
 
 ## Rules that must always hold
 1. Packing never invents a calm point and never erases one: exactly the same triangles have one.
@@ -17,3 +20,17 @@
    back exactly.
 5. The comparison tells the truth about the file that was written.
 6. A damaged file is refused. It never gives me wrong winds, or a crash.
+
+## Other rules
+- A cell is cut from its northwest corner to its southeast one. "Upper" is the northeast half.
+- A calm point on an edge or a corner is marked "(borderline)", and counts in each triangle that touches it.
+- A "flat calm" is a triangle whose calm isn't a single center with a type, such as a line or a patch
+  of zeros. Those that are kept are counted, but not listed.
+- "Disturbed" means that a center has the same type, but the wind at one of its corners has changed.
+- A component or a limit has at most nine digits, counting all of the grid's decimals. A component with
+  more decimals than the first line gives is refused, and a limit's extra decimals are dropped.
+- A grid's last line has to end with a newline, so that a file that was cut short is noticed.
+- `compare` needs two grids with the same width, height and decimals.
+- An output replaces a file that's there, but never the command's own input.
+- `pack` prints its comparison on standard output after it has saved, so the packed field needs a file
+  of its own.
