@@ -3,6 +3,8 @@ import ./calm { has_calm_point }
 import ./grid { Grid }
 import ./wind { Wind, cross }
 
+part proofs/centers
+
 // Each cell is cut from its northwest corner to its southeast one.
 pub type Half = upper | lower
 
@@ -38,11 +40,101 @@ pub table Kind             | title: Str {
 // Returns the type of the triangle's calm point, if it has one.
 pub fn Corners.kind(self, half: Half) -> Kind? {
   claim (result is not none) == has_calm_point(@northwest, @southeast, @third)
+  claim if result is some(kind) { @is_named(half, kind) }
+  claim never panics
 
+  // Flow approaches a saddle from some direction, and departs in another.
+  claim if result == :saddle { @approaches(half) and @departs(half) }
+
+  // A swirl's wind passes its center on the same side everywhere, and no other center's does.
+  claim if result is some(kind) {
+    is_counterclockwise(kind) == @always_passes(half, 1)
+      and is_clockwise(kind) == @always_passes(half, -1)
+  }
+
+  proof saddles_approach_and_depart(self, half)
+  proof swirls_pass_on_one_side(self, half)
   if not has_calm_point(@northwest, @southeast, @third) { return none }
   match half {
     :upper => kind_of_flow(slope(@northwest, @third), slope(@southeast, @third))
     :lower => kind_of_flow(slope(@third, @southeast), slope(@third, @northwest))
+  }
+}
+
+// What each type means. Whether a center swirls is claimed above.
+spec fn Corners.is_named(self, half: Half, kind: Kind) -> Bool {
+  (turning, outflow) = (@turning(half), @outflow(half))
+  match kind {
+    :saddle => turning < 0
+    :flat => turning == 0
+    :sink | :counterclockwise_inflow | :clockwise_inflow => turning > 0 and outflow < 0
+    :source | :counterclockwise_outflow | :clockwise_outflow => turning > 0 and outflow > 0
+    :counterclockwise_ring | :clockwise_ring => turning > 0 and outflow == 0
+  }
+}
+
+spec fn is_counterclockwise(kind: Kind) -> Bool {
+  kind is :counterclockwise_inflow | :counterclockwise_outflow | :counterclockwise_ring
+}
+
+spec fn is_clockwise(kind: Kind) -> Bool {
+  kind is :clockwise_inflow | :clockwise_outflow | :clockwise_ring
+}
+
+// Walk counterclockwise around the triangle. This is positive if the wind turns the same way as
+// you do, and negative if it turns against you, which is what makes a saddle.
+spec fn Corners.turning(self, half: Half) -> Int {
+  (a, b, c) = match half {
+    :upper => (@northwest, @southeast, @third)
+    :lower => (@northwest, @third, @southeast)
+  }
+
+  cross(a, b) + cross(b, c) + cross(c, a)
+}
+
+// Twice the air that leaves through the triangle's three sides.
+spec fn Corners.outflow(self, half: Half) -> Int {
+  northeastward = @northwest.u + @southeast.u + @northwest.v + @southeast.v
+  match half {
+    :upper => (@northwest.v + @third.v) + (@third.u + @southeast.u) - northeastward
+    :lower => northeastward - (@northwest.u + @third.u) - (@third.v + @southeast.v)
+  }
+}
+
+// The wind at an offset from the calm point, as its u and v.
+spec fn Corners.wind_at(self, half: Half, east: Int, north: Int) -> (Int, Int) {
+  (w, e, s, n) = match half {
+    :upper => (@northwest, @third, @southeast, @third)
+    :lower => (@third, @southeast, @third, @northwest)
+  }
+
+  (east * (e.u - w.u) + north * (n.u - s.u), east * (e.v - w.v) + north * (n.v - s.v))
+}
+
+// Positive if the wind at that offset blows away from the calm point.
+spec fn Corners.outward(self, half: Half, east: Int, north: Int) -> Int {
+  (u, v) = @wind_at(half, east, north)
+  east * u + north * v
+}
+
+// Positive if it blows counterclockwise around the calm point.
+spec fn Corners.around(self, half: Half, east: Int, north: Int) -> Int {
+  (u, v) = @wind_at(half, east, north)
+  east * v - north * u
+}
+
+spec fn Corners.approaches(self, half: Half) -> Bool {
+  any east: Int, north: Int { @outward(half, east, north) < 0 }
+}
+
+spec fn Corners.departs(self, half: Half) -> Bool {
+  any east: Int, north: Int { @outward(half, east, north) > 0 }
+}
+
+// `way` is 1 for counterclockwise, and -1 for clockwise.
+spec fn Corners.always_passes(self, half: Half, way: Int) -> Bool {
+  every east: Int, north: Int {
+    (east == 0 and north == 0) or way * @around(half, east, north) > 0
   }
 }
 
