@@ -15,6 +15,12 @@ pub data Triangle { x: u32, y: u32, half: Half }
 pub data Corners { northwest: Wind, southeast: Wind, third: Wind }
 
 pub fn Triangle.corners(self, grid: Grid) -> Corners {
+  require @x < grid.width - 1, @y < grid.height - 1
+  spec at = @y * grid.width + @x
+  claim result.northwest == grid.winds[at], result.southeast == grid.winds[at + grid.width + 1]
+  claim result.third == grid.winds[if @half is :upper { at + 1 } else { at + grid.width }]
+  claim never panics
+
   (x, y) = (Int(@x), Int(@y))
   third = match @half {
     :upper => grid.row(y)[x + 1]

@@ -1,8 +1,12 @@
 // Compares the calm points of two grids, triangle by triangle.
 import parallel
+import ./calm { has_calm_point }
 import ./centers { Corners, Half, Kind, Triangle }
-import ./grid { Grid }
+import ./grid { Grid, Side }
+import ./promises { is_on_east_edge, keeps_cell, keeps_cell_types, keeps_centers, keeps_types }
 import ./wind { Wind, distance }
+
+part proofs/comparison
 
 // What became of a triangle that has a calm point in either grid.
 pub table Outcome | title: Str {
@@ -34,32 +38,199 @@ const parallel_parts = 64
 pub fn compare(before: Grid, after: Grid) -> Comparison {
   require before.width == after.width, before.height == after.height
 
-  parallel.fold(
-    before.height,
-    parallel_parts,
-    Comparison {},
-    (edit found, y) => found.add_row(before, after, y),
-    (edit found, take later) => found.join(later),
-  )
+  // Its counts and its list are those of all the triangles, though it skips most of them.
+  claim result.describes(pairs_in_rows(before, after, 0, before.height))
+  claim is_largest_error(result.largest_error, before.winds, after.winds, 0, before.winds.size)
+
+  // It neither misses a broken promise nor raises a false alarm.
+  claim result.keeps_every_center() == keeps_centers(before.winds, after.winds, 0, before.width)
+  claim if result.keeps_every_center() { keeps_types(before, after) }
+  claim never panics
+  claim terminates
+
+  rows = before.height.ceil_div(parallel_parts)
+  parts = parallel.filled_by(parallel_parts, i => {
+    compare_rows(before, after, min(i * rows, before.height), min((i + 1) * rows, before.height))
+  })
+
+  var found = Comparison {}
+  for i, later in parts {
+    spec done = min(i * rows, before.height)
+
+    invariant found.covers(before, after, 0, done)
+
+    spec next = min((i + 1) * rows, before.height)
+    spec earlier = found
+    prove later.covers(before, after, done, next)
+    proof rows_leave_room(found, before, after, 0, done)
+    proof rows_leave_room(later, before, after, done, next)
+    found.join(later)
+    proof joins_rows(found, earlier, later, before, after, 0, done, next)
+  }
+
+  proof verdict_is_right(found, before, after)
+  found
 }
 
-// Adds a row of winds, and the cells just south of it.
-fn Comparison.add_row(edit self, before: Grid, after: Grid, y: Int) {
-  @largest_error = max(@largest_error, largest_distance(before.row(y), after.row(y)))
-  if y + 1 == before.height { return }
+// A triangle, with its corners in each grid.
+pub spec data Pair { triangle: Triangle, before: Corners, after: Corners }
 
-  signs = shared_signs(before.row(y), before.row(y + 1), after.row(y), after.row(y + 1))
-  for x in 0..before.width - 1 {
-    // Most cells have a component with one sign at every corner, and so no calm point.
-    if signs[x] & signs[x + 1] != 0 { continue }
-    for half in Half.all {
-      triangle = Triangle { x: u32(x), y: u32(y), half }
-      @add_triangle(triangle, triangle.corners(before), triangle.corners(after))
-    }
+// The triangles whose northwest corners are in the rows from `first` up to `end`, in order.
+pub spec fn pairs_in_rows(before: Grid, after: Grid, first: Int, end: Int) -> [Pair] {
+  require before.width == after.width, before.height == after.height
+  require 0 <= first <= end <= before.height
+  decreases end
+  claim result.size <= 2 * (end - first) * (before.width - 1)
+
+  if end == first { return [] }
+  cells = if end == before.height {
+    []
+  } else {
+    pairs_in_cells(before, after, end - 1, before.width - 1)
+  }
+
+  pairs_in_rows(before, after, first, end - 1) + cells
+}
+
+// The triangles of the first `count` cells in row y.
+spec fn pairs_in_cells(before: Grid, after: Grid, y: Int, count: Int) -> [Pair] {
+  require before.width == after.width, before.height == after.height
+  require 0 <= y < before.height - 1, 0 <= count < before.width
+  decreases count
+  claim result.size == 2 * count
+
+  if count == 0 { return [] }
+  pairs_in_cells(before, after, y, count - 1)
+    + [pair_at(before, after, count - 1, y, :upper)]
+    + [pair_at(before, after, count - 1, y, :lower)]
+}
+
+spec fn pair_at(before: Grid, after: Grid, x: Int, y: Int, half: Half) -> Pair {
+  require before.width == after.width, before.height == after.height
+  require 0 <= x < before.width - 1, 0 <= y < before.height - 1
+
+  triangle = Triangle { x: u32(x), y: u32(y), half }
+  Pair { triangle, before: triangle.corners(before), after: triangle.corners(after) }
+}
+
+spec fn Pair.kind_before(self) -> Kind? { @before.kind(@triangle.half) }
+
+spec fn Pair.kind_after(self) -> Kind? { @after.kind(@triangle.half) }
+
+spec fn Pair.has(self, outcome: Outcome) -> Bool {
+  (was, now) = (@kind_before(), @kind_after())
+  match outcome {
+    :kept => was is not none and @after == @before
+    :disturbed => was is not none and now == was and @after != @before
+    :changed => was is not none and now is not none and now != was
+    :created => was is none and now is not none
+    :erased => was is not none and now is none
   }
 }
 
+spec fn Pair.is_listed(self) -> Bool {
+  (@kind_before() is not none or @kind_after() is not none)
+    and not (@has(:kept) and @kind_before() == :flat)
+}
+
+pub spec fn Comparison.describes(self, pairs: [Pair]) -> Bool {
+  (every kind: Kind {
+    @kinds_before[Int(kind)] == pairs.count(pair => pair.kind_before() == kind)
+  })
+    and (every kind: Kind {
+      @kinds_after[Int(kind)] == pairs.count(pair => pair.kind_after() == kind)
+    })
+    and (every outcome: Outcome {
+      @outcomes[Int(outcome)] == pairs.count(pair => pair.has(outcome))
+    })
+    and @triangles == pairs.filter(pair => pair.is_listed()).map(pair => pair.triangle)
+}
+
+// Whether no wind from `first` up to `end` is further off than `error`, and one is that far off.
+pub spec fn is_largest_error(
+  error: Int,
+  before: [Wind],
+  after: [Wind],
+  first: Int,
+  end: Int,
+) -> Bool {
+  0 <= first <= end <= before.size
+    and after.size == before.size
+    and error >= 0
+    and (every i in first..end { distance(after[i], before[i]) <= error })
+    and (error == 0 or any i in first..end { distance(after[i], before[i]) == error })
+}
+
+// Compares the winds in some rows, and the cells just south of them.
+fn compare_rows(before: Grid, after: Grid, first: Int, end: Int) -> Comparison {
+  require before.width == after.width, before.height == after.height
+  require 0 <= first <= end <= before.height
+  claim result.covers(before, after, first, end)
+  claim never panics
+
+  var found = Comparison {}
+  for y in first..end {
+    invariant found.covers(before, after, first, y)
+
+    spec earlier = found
+    row = compare_row(before, after, y)
+    proof rows_leave_room(found, before, after, first, y)
+    proof rows_leave_room(row, before, after, y, y + 1)
+    found.join(row)
+    proof joins_rows(found, earlier, row, before, after, first, y, y + 1)
+  }
+
+  found
+}
+
+fn compare_row(before: Grid, after: Grid, y: Int) -> Comparison {
+  require before.width == after.width, before.height == after.height, 0 <= y < before.height
+  claim result.covers(before, after, y, y + 1)
+  claim never panics
+
+  largest_error = largest_distance(before.row(y), after.row(y))
+  proof error_in_row(largest_error, before, after, y)
+  var found = Comparison { largest_error }
+  if y + 1 == before.height { return found }
+
+  signs = shared_signs(before.row(y), before.row(y + 1), after.row(y), after.row(y + 1))
+  for x in 0..before.width - 1 {
+    spec done = pairs_in_cells(before, after, y, x)
+
+    invariant found.describes(done), found.largest_error == largest_error
+
+    // Most cells have a component with one sign at every corner, and so no calm point.
+    if signs[x] & signs[x + 1] != 0 {
+      proof skips_cell(found, before, after, x, y)
+      continue
+    }
+
+    spec west = found
+    proof pairs_leave_room(found, done)
+    upper = Triangle { x: u32(x), y: u32(y), half: :upper }
+    found.add_triangle(upper, upper.corners(before), upper.corners(after))
+    proof adds_pair(found, west, done, pair_at(before, after, x, y, :upper))
+
+    spec half_done = found
+    proof pairs_leave_room(found, done + [pair_at(before, after, x, y, :upper)])
+    lower = Triangle { x: u32(x), y: u32(y), half: :lower }
+    found.add_triangle(lower, lower.corners(before), lower.corners(after))
+    proof adds_pair(
+      found,
+      half_done,
+      done + [pair_at(before, after, x, y, :upper)],
+      pair_at(before, after, x, y, :lower),
+    )
+  }
+
+  found
+}
+
 fn Comparison.add_triangle(edit self, triangle: Triangle, before: Corners, after: Corners) {
+  proved require @has_room()
+  claim @is_one_more(old self, Pair { triangle, before, after })
+  claim never panics
+
   kind_before = before.kind(triangle.half)
   kind_after = after.kind(triangle.half)
   outcome: Outcome = match (kind_before, kind_after) {
@@ -77,6 +248,10 @@ fn Comparison.add_triangle(edit self, triangle: Triangle, before: Corners, after
 }
 
 fn Comparison.join(edit self, later: Comparison) {
+  proved require @has_room(), later.has_room()
+  claim @is_sum_of(old self, later)
+  claim never panics
+
   for i, count in later.kinds_before { @kinds_before[i] += count }
   for i, count in later.kinds_after { @kinds_after[i] += count }
   for i, count in later.outcomes { @outcomes[i] += count }
@@ -86,15 +261,25 @@ fn Comparison.join(edit self, later: Comparison) {
 
 simd fn largest_distance(before: [Wind], after: [Wind]) -> Int {
   require before.size == after.size
+  claim is_largest_error(result, before, after, 0, before.size)
 
   var largest = 0
-  for x in 0..before.size { largest = max(largest, distance(before[x], after[x])) }
+  for x in 0..before.size {
+    invariant is_largest_error(largest, before, after, 0, x)
+
+    largest = max(largest, distance(after[x], before[x]))
+  }
+
   largest
 }
 
 // Returns the signs that all four rows have in each column.
 simd fn shared_signs(a: [Wind], b: [Wind], c: [Wind], d: [Wind]) -> List<u8> {
   require b.size == a.size, c.size == a.size, d.size == a.size
+  claim result.size == a.size
+  claim every x in 0..a.size {
+    result[x] == signs(a[x]) & signs(b[x]) & signs(c[x]) & signs(d[x])
+  }
 
   var shared = List.filled(a.size, u8(0))
   for x in 0..a.size {

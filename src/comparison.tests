@@ -57,3 +57,14 @@ test "skipping cells and sharing out rows changes nothing" (
 
   expect compare(before, after) == expected
 }
+
+test "every row is compared once, however the rows are shared out" {
+  height = each(63, 64, 65, 129, 200)
+  sea = tiled([], 2, height)
+  var gusty = copy sea.winds
+  gusty[2 * height - 1] = arrow(0, -7)
+  found = compare(sea, Grid { ..sea, winds: gusty })
+  expect found.kinds_before.sum() == 2 * (height - 1)
+  expect found.triangles == Half.all.map(half => Triangle { x: 0, y: u32(height - 2), half })
+  expect found.largest_error == 7
+}

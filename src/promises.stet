@@ -1,6 +1,7 @@
-// What rounding promises, in the words that its claims use. None of this is ever run.
+// What packing promises, in the words that its claims use. None of this is ever run.
 import ./calm { has_calm_point }
-import ./grid { Side }
+import ./centers { Half, Triangle }
+import ./grid { Grid, Side }
 import ./steps { MaxError }
 import ./wind { Wind, distance }
 
@@ -8,11 +9,16 @@ import ./wind { Wind, distance }
 // `start`.
 pub spec fn keeps_centers(before: [Wind], after: [Wind], start: Size, width: Side) -> Bool {
   after.size == before.size and every i in 0..before.size - width - 1 {
-    if not is_on_east_edge(start + i, width) {
-      keeps_triangle(before, after, i, i + width + 1, i + 1)
-        and keeps_triangle(before, after, i, i + width + 1, i + width)
-    }
+    if not is_on_east_edge(start + i, width) { keeps_cell(before, after, i, width) }
   }
+}
+
+// The cell's northwest corner is the wind at i.
+pub spec fn keeps_cell(before: [Wind], after: [Wind], i: Int, width: Side) -> Bool {
+  require after.size == before.size, 0 <= i < before.size - width - 1
+
+  keeps_triangle(before, after, i, i + width + 1, i + 1)
+    and keeps_triangle(before, after, i, i + width + 1, i + width)
 }
 
 // A triangle with a calm point has exactly the same corners as before, and one without has gained
@@ -30,7 +36,26 @@ spec fn keeps_triangle(before: [Wind], after: [Wind], a: Int, b: Int, c: Int) ->
   }
 }
 
-spec fn is_on_east_edge(i: Int, width: Side) -> Bool { (i + 1) % width == 0 }
+pub spec fn is_on_east_edge(i: Int, width: Side) -> Bool { (i + 1) % width == 0 }
+
+// Whether each triangle has the same type of center in both grids, or has none in either.
+pub spec fn keeps_types(before: Grid, after: Grid) -> Bool {
+  before.width == after.width
+    and before.height == after.height
+    and every y in 0..before.height - 1 {
+      every x in 0..before.width - 1 { keeps_cell_types(before, after, x, y) }
+    }
+}
+
+pub spec fn keeps_cell_types(before: Grid, after: Grid, x: Int, y: Int) -> Bool {
+  require before.width == after.width, before.height == after.height
+  require 0 <= x < before.width - 1, 0 <= y < before.height - 1
+
+  every half: Half {
+    triangle = Triangle { x: u32(x), y: u32(y), half }
+    triangle.corners(after).kind(half) == triangle.corners(before).kind(half)
+  }
+}
 
 pub spec fn is_within(before: [Wind], after: [Wind], max_error: MaxError) -> Bool {
   after.size == before.size
