@@ -16,3 +16,7 @@ pub fn Grid.row(self, y: Int) -> [Wind] {
 
   @winds[y * @width..(y + 1) * @width]
 }
+
+pub fn Grid.has_shape_of(self, other: Grid) -> Bool {
+  @width == other.width and @height == other.height and @decimals == other.decimals
+}

@@ -91,7 +91,7 @@ fn refuse_overwriting(from: Path, to: Path) {
 fn compare(before_path: Path, after_path: Path) -> u8 {
   before = read_grid(before_path)
   after = read_grid(after_path)
-  if (before.width, before.height, before.decimals) != (after.width, after.height, after.decimals) {
+  if not after.has_shape_of(before) {
     fail Refused { message: "the grids need the same width, height and decimals" }
   }
 

@@ -2,6 +2,7 @@
 import ./comparison { Comparison }
 import ./grid { Grid }
 import ./packed
+import ./promises { is_faithful }
 import ./rounding
 import ./steps { MaxError }
 
@@ -14,6 +15,7 @@ pub type Packing {
 }
 
 pub fn pack(grid: Grid, max_error: MaxError) -> Packing {
+  claim is_faithful(grid, packed.decode(result.bytes), max_error)
   claim result.found.keeps_every_center() and result.found.largest_error <= max_error
   claim packed.decode(result.bytes) == result.decoded
   claim comparison.compare(grid, result.decoded) == result.found
@@ -23,6 +25,7 @@ pub fn pack(grid: Grid, max_error: MaxError) -> Packing {
     panic("a new packed field is unreadable: {problem.message}")
   }
 
+  if not decoded.has_shape_of(grid) { panic("packing changed the grid's size or decimals") }
   found = comparison.compare(grid, decoded)
   if not found.keeps_every_center() { panic("packing changed a center") }
   if found.largest_error > max_error { panic("packing broke the error limit") }

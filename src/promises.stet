@@ -5,6 +5,16 @@ import ./grid { Grid, Side }
 import ./steps { MaxError }
 import ./wind { Wind, distance }
 
+// All that SPEC.md promises of an unpacked grid.
+pub spec fn is_faithful(original: Grid, unpacked: Grid, max_error: MaxError) -> Bool {
+  unpacked.width == original.width
+    and unpacked.height == original.height
+    and unpacked.decimals == original.decimals
+    and keeps_centers(original.winds, unpacked.winds, 0, original.width)
+    and keeps_types(original, unpacked)
+    and is_within(original.winds, unpacked.winds, max_error)
+}
+
 // Whether both triangles of every cell are kept. The lists are the part of a grid's that begins at
 // `start`.
 pub spec fn keeps_centers(before: [Wind], after: [Wind], start: Size, width: Side) -> Bool {

@@ -13,6 +13,8 @@ pub fn round(grid: Grid, max_error: MaxError) -> Grid {
   claim result.width == grid.width, result.height == grid.height, result.decimals == grid.decimals
   claim keeps_centers(grid.winds, result.winds, 0, grid.width)
   claim is_within(grid.winds, result.winds, max_error)
+  claim never panics
+  claim terminates
 
   // This doesn't depend on the count of cores, so neither does the result.
   round_in_stretches(grid, max_error, max(128 * grid.width, 1 << 16))

@@ -14,6 +14,7 @@ pub fn cross(a: Wind, b: Wind) -> Int { Int(a.u) * Int(b.v) - Int(a.v) * Int(b.u
 // The larger of the changes in the two components.
 pub fn distance(a: Wind, b: Wind) -> Int {
   claim -result <= a.u - b.u <= result, -result <= a.v - b.v <= result
+  claim result == (a.u - b.u).abs() or result == (a.v - b.v).abs()
 
   max((Int(a.u) - Int(b.u)).abs(), (Int(a.v) - Int(b.v)).abs())
 }
