@@ -1,6 +1,9 @@
 // Reads and writes decimal numbers exactly, as whole numbers of their last place.
 import ./grid { Decimals }
+import ./steps { MaxError }
 import ./wind { Component, max_component }
+
+part proofs/numbers
 
 pub table Problem | message: Str {
   not_a_number    | "expected a number such as -12.5"
@@ -12,17 +15,65 @@ const powers_of_ten: [Int; 10] = [
   1, 10, 100, 1_000, 10_000, 100_000, 1_000_000, 10_000_000, 100_000_000, 1_000_000_000,
 ]
 
+// The number that a word such as -12.5 stands for, in units of the last of `decimals` places.
+pub spec fn value_of(word: [u8], decimals: Decimals) -> Int? {
+  opaque
+  is_negative = word.size > 0 and word[0] == '-'
+  (whole, fraction) = split_at_point(word[Int(is_negative)..])
+  digits = whole + fraction
+  if digits.size == 0 or not are_digits(digits) or fraction.size > decimals { return none }
+
+  size = value_of_digits(digits, 10) * 10.power(decimals - fraction.size)
+  if is_negative { -size } else { size }
+}
+
+spec fn split_at_point(word: [u8]) -> ([u8], [u8]) {
+  (whole, fraction) = word.cut('.')
+  (whole, fraction else [])
+}
+
+spec fn are_digits(text: [u8]) -> Bool {
+  every c in text { '0' <= c <= '9' }
+}
+
+pub spec fn is_in_numbers(c: u8) -> Bool { '0' <= c <= '9' or c == '.' or c == '-' }
+
+// Whether the text from `start` up to `end` is a component, and nothing after it could be more of
+// it.
+pub spec fn has_component(text: [u8], start: Int, end: Int, decimals: Decimals) -> Bool {
+  0 <= start <= end <= text.size
+    and (end == text.size or not is_in_numbers(text[end]))
+    and value_of(text[start..end], decimals) is some(value)
+    and -max_component <= value <= max_component
+}
+
 // Reads the number that starts at `at`, and moves `at` past it.
 pub inline fn read(text: [u8], edit at: Size, decimals: Decimals) -> Component {
+  proved require at <= text.size
+  claim if succeeds {
+    old at < at <= text.size and value_of(text[old at..at], decimals) == result
+  }
+
+  claim every end in old at..text.size + 1 {
+    if has_component(text, old at, end, decimals) { succeeds and at == end }
+  }
+
+  claim never panics
+
+  spec start = at
   is_negative = text.get(at) == '-'
   at += Int(is_negative)
 
   var value = 0, places = 0
-  whole_digits = add_digits(text, edit at, edit value)
+  spec first = at
+  whole_digits = add_digits(text, edit at, edit value, proof_only([]))
+  spec point = at
   if text.get(at) == '.' {
     at += 1
-    places = add_digits(text, edit at, edit value)
+    places = add_digits(text, edit at, edit value, proof_only(text[first..point]))
   }
+
+  proof reads_number(text, start, first, point, at, value, decimals)
 
   if whole_digits + places == 0 { fail Problem.not_a_number }
   if places > decimals { fail Problem.too_precise }
@@ -34,9 +85,23 @@ pub inline fn read(text: [u8], edit at: Size, decimals: Decimals) -> Component {
 
 // Adds a run of digits to the end of `value`, and returns their count. It stops early once the
 // value is too large for a component.
-inline fn add_digits(text: [u8], edit at: Size, edit value: Int) -> Int {
+inline fn add_digits(
+  text: [u8],
+  edit at: Size,
+  edit value: Int,
+  earlier: ProofOnly<List<u8>>,
+) -> Int {
+  proved require at <= text.size, value == value_of_digits(earlier, 10)
+  claim old at <= at, result == at - old at, is_digit_run(text, old at, at, value)
+  claim value == value_of_digits(earlier + text[old at..at], 10)
+
   start = at
   while at < text.size and text[at].is_digit() and value <= max_component {
+    invariant start <= at <= text.size, every i in start..at { '0' <= text[i] <= '9' }
+    invariant value == value_of_digits(earlier + text[start..at], 10)
+
+    proof adds_digit(earlier + text[start..at], text[at])
+    prove earlier + text[start..at + 1] == earlier + text[start..at] + [text[at]]
     value = value * 10 + Int(text[at] - '0')
     at += 1
   }
@@ -50,16 +115,35 @@ pub const max_text_size = 12
 // Writes a number with all of its decimals at `at`, and moves `at` past it.
 pub inline fn write(value: Component, decimals: Decimals, edit text: [u8], edit at: Size) {
   require at + max_text_size <= text.size
+  claim old at < at <= old at + max_text_size
+  claim text[..at] == (old text)[..old at] + numeral(value, decimals)
+  claim never panics
 
   text[at] = '-'
   at += Int(value < 0)
 
   var rest = u32(Int(value).abs()), digits = decimals + 1
-  while digits < 9 and rest >= powers_of_ten[digits] { digits += 1 }
+  while digits < 9 and rest >= powers_of_ten[digits] {
+    invariant decimals < digits <= max(9, decimals + 1),
+      digit_count(rest, digits) == digit_count(rest, decimals + 1)
+
+    digits += 1
+  }
+
+  spec first = at
+  spec signed = text[..at]
+  prove signed == (old text)[..old at] + if value < 0 { ['-'] } else { [] }
+  prove digits == digit_count(rest, decimals + 1)
   at += digits + Int(decimals > 0)
 
   var next = at
   for place in 0..digits {
+    invariant next == first + digits - place + Int(decimals > 0 and place <= decimals)
+    invariant text[..first] == signed
+    invariant places_text(rest, place, digits, decimals) + text[next..at]
+      == places_text(Int(value).abs(), 0, digits, decimals)
+
+    spec done = text[next..at]
     if place == decimals and decimals > 0 {
       next -= 1
       text[next] = '.'
@@ -67,8 +151,11 @@ pub inline fn write(value: Component, decimals: Decimals, edit text: [u8], edit 
 
     next -= 1
     text[next] = '0' + u8(rest % 10)
+    prove text[next..at] == place_text(rest, place, decimals) + done
     rest /= 10
   }
+
+  prove text[..at] == text[..first] + text[first..at]
 }
 
 // For a report. The value needn't fit in a component.
@@ -78,11 +165,30 @@ pub fn to_text(value: Size, decimals: Decimals) -> Text {
 }
 
 // Reads an error limit. Winds have no finer digits than the grid's, so the limit's are dropped.
-pub fn read_limit(text: Str, decimals: Decimals) -> Component {
+pub fn read_limit(text: Str, decimals: Decimals) -> MaxError {
+  claim if succeeds { is_limit(text, decimals, result) }
+  claim every limit: MaxError {
+    if is_limit(text, decimals, limit) { succeeds }
+  }
+
+  claim never panics
+
   (whole, fraction) = text.cut('.')
   digits = whole + (fraction else "")
   if digits.is_empty() or not digits.bytes.all(c => c.is_digit()) { fail Problem.not_a_number }
 
   var at: Size = 0
-  read("0{whole}.{(fraction else "").first_bytes(decimals)}", edit at, decimals)
+  shortened = "0{whole}.{(fraction else "").first_bytes(decimals)}"
+  proof drops_decimals(text, shortened, decimals)
+  read(shortened, edit at, decimals)
+}
+
+// Whether `limit` is the most units of the last decimal that fit in the number that `text` gives.
+pub spec fn is_limit(text: [u8], decimals: Decimals, limit: Int) -> Bool {
+  (whole, fraction) = split_at_point(text)
+  digits = whole + fraction
+  scale = 10.power(fraction.size)
+  digits.size > 0
+    and are_digits(digits)
+    and limit * scale <= value_of_digits(digits, 10) * 10.power(decimals) < (limit + 1) * scale
 }

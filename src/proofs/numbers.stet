@@ -1,0 +1,320 @@
+part of numbers
+
+proof fn adds_digit(digits: [u8], c: u8) {
+  require '0' <= c <= '9'
+  claim value_of_digits(digits + [c], 10) == value_of_digits(digits, 10) * 10 + c - '0'
+}
+
+proof fn joins_digits(a: [u8], b: [u8]) {
+  require are_digits(b)
+  claim value_of_digits(a + b, 10)
+    == value_of_digits(a, 10) * 10.power(b.size) + value_of_digits(b, 10)
+  claim value_of_digits(b, 10) < 10.power(b.size)
+
+  if b.size == 0 { return }
+  (front, last) = (b[..b.size - 1], b[b.size - 1])
+  joins_digits(a, front)
+  adds_digit(a + front, last)
+  prove a + b == a + front + [last]
+}
+
+proof fn table_has_powers(n: Int) {
+  require 0 <= n <= 9
+  claim powers_of_ten[n] == 10.power(n)
+
+  cases n
+}
+
+proof fn joins_powers(a: Int, b: Int) {
+  require a >= 0, b >= 0
+  claim 10.power(a + b) == 10.power(a) * 10.power(b)
+
+  if b > 0 { joins_powers(a, b - 1) }
+}
+
+// A number that's cut at its point, or has none, comes apart there.
+proof fn splits(whole: [u8], fraction: [u8]) {
+  require are_digits(whole)
+  claim split_at_point(whole).0 == whole, split_at_point(whole).1 == []
+  claim split_at_point(whole + ['.'] + fraction).0 == whole
+  claim split_at_point(whole + ['.'] + fraction).1 == fraction
+
+  prove (whole + ['.'] + fraction)[whole.size] == '.'
+  prove (whole + ['.'] + fraction).find('.') == whole.size
+}
+
+spec fn joined(is_negative: Bool, whole: [u8], has_point: Bool, fraction: [u8]) -> [u8] {
+  (if is_negative { ['-'] } else { [] }) + whole + if has_point { ['.'] + fraction } else { [] }
+}
+
+proof fn value_of_parts(
+  is_negative: Bool,
+  whole: [u8],
+  has_point: Bool,
+  fraction: [u8],
+  decimals: Decimals,
+) {
+  require are_digits(whole), are_digits(fraction), has_point or fraction.size == 0
+  require whole.size + fraction.size > 0, fraction.size <= decimals
+
+  size = value_of_digits(whole + fraction, 10) * 10.power(decimals - fraction.size)
+  word = joined(is_negative, whole, has_point, fraction)
+  claim value_of(word, decimals) == if is_negative { -size } else { size }
+
+  splits(whole, fraction)
+  prove (word.size > 0 and word[0] == '-') == is_negative
+  prove word[Int(is_negative)..] == if has_point { whole + ['.'] + fraction } else { whole }
+  prove split_at_point(word[Int(is_negative)..]).0 == whole
+  prove split_at_point(word[Int(is_negative)..]).1 == fraction
+  prove are_digits(whole + fraction)
+  unfold value_of(word, decimals)
+}
+
+// Where a number's parts are. `point` is the word's size if it has none.
+spec fn first_digit(word: [u8]) -> Int { Int(word.size > 0 and word[0] == '-') }
+
+spec fn point_of(word: [u8]) -> Int {
+  first_digit(word) + (word[first_digit(word)..].find('.') else word.size - first_digit(word))
+}
+
+proof fn parts_of_value(word: [u8], decimals: Decimals) {
+  require value_of(word, decimals) is not none
+
+  (first, point) = (first_digit(word), point_of(word))
+  places = max(word.size - point - 1, 0)
+  claim first <= point <= word.size, point == word.size or word[point] == '.'
+  claim every i in first..word.size { i == point or '0' <= word[i] <= '9' }
+  claim point - first + places > 0, places <= decimals
+  claim value_of(word, decimals) is some(value)
+    and value.abs()
+      == value_of_digits(word[first..point] + word[word.size - places..], 10)
+        * 10.power(decimals - places)
+
+  unfold value_of(word, decimals)
+  (whole, fraction) = split_at_point(word[first..])
+  prove whole == word[first..point], fraction == word[word.size - places..]
+  prove are_digits(whole + fraction)
+  prove every i in first..point { word[i] == (whole + fraction)[i - first] }
+  prove every i in point + 1..word.size { word[i] == (whole + fraction)[i - first - 1] }
+}
+
+pub proof fn has_only_number_bytes(word: [u8], decimals: Decimals) {
+  require value_of(word, decimals) is not none
+  claim word.size > 0, every c in word { is_in_numbers(c) }
+
+  parts_of_value(word, decimals)
+}
+
+// Whether `add_digits` may stop at `end`.
+spec fn is_digit_run(text: [u8], start: Int, end: Int, value: Int) -> Bool {
+  0 <= start <= end <= text.size
+    and (every i in start..end { '0' <= text[i] <= '9' })
+    and (end == text.size or not '0' <= text[end] <= '9' or value > max_component)
+}
+
+// What `read` has found by the time that it tests it.
+spec fn is_scanned(text: [u8], start: Int, first: Int, point: Int, at: Int, value: Int) -> Bool {
+  0 <= start <= first <= point <= at <= text.size
+    and first == start + Int(text.get(start) == '-')
+    and is_digit_run(text, first, point, value_of_digits(text[first..point], 10))
+    and (at > point) == (text.get(point) == '.')
+    and (at == point or is_digit_run(text, point + 1, at, value))
+    and value == value_of_digits(text[first..point] + text[min(point + 1, at)..at], 10)
+}
+
+proof fn reads_number(
+  text: [u8],
+  start: Int,
+  first: Int,
+  point: Int,
+  at: Int,
+  value: Int,
+  decimals: Decimals,
+) {
+  require is_scanned(text, start, first, point, at, value)
+
+  places = max(at - point - 1, 0)
+  is_valid = point - first + places > 0 and places <= decimals
+  claim if is_valid {
+    size = value * powers_of_ten[decimals - places]
+    value_of(text[start..at], decimals) == if first > start { -size } else { size }
+  }
+
+  claim every end in start..text.size + 1 {
+    if has_component(text, start, end, decimals) {
+      at == end
+        and is_valid
+        and value <= max_component
+        and value * powers_of_ten[decimals - places] <= max_component
+    }
+  } by {
+    stops_at_the_end(text, start, first, point, at, value, end, decimals)
+  }
+
+  if not is_valid { return }
+  (whole, fraction) = (text[first..point], text[min(point + 1, at)..at])
+  table_has_powers(decimals - places)
+  prove text[start..at] == joined(first > start, whole, at > point, fraction)
+  value_of_parts(first > start, whole, at > point, fraction, decimals)
+}
+
+proof fn stops_at_the_end(
+  text: [u8],
+  start: Int,
+  first: Int,
+  point: Int,
+  at: Int,
+  value: Int,
+  end: Int,
+  decimals: Decimals,
+) {
+  require is_scanned(text, start, first, point, at, value),
+    has_component(text, start, end, decimals)
+
+  places = max(at - point - 1, 0)
+  claim at == end, point - first + places > 0, places <= decimals, value <= max_component
+  claim value * powers_of_ten[decimals - places] <= max_component
+
+  word = text[start..end]
+  parts_of_value(word, decimals)
+  true_point = start + point_of(word)
+  true_places = max(end - true_point - 1, 0)
+  prove first == start + first_digit(word)
+  prove every i in first..end { text[i] == word[i - start] }
+  prove every i in first..end { i == true_point or '0' <= text[i] <= '9' }
+  digits = text[first..true_point] + text[end - true_places..end]
+  prove digits == word[first - start..true_point - start] + word[word.size - true_places..]
+  table_has_powers(decimals - true_places)
+  prove value_of_digits(digits, 10) <= max_component
+  prove point <= true_point
+  valued_on(digits, 10, point - first)
+  prove digits[..point - first] == text[first..point]
+  prove point == true_point
+  prove at <= end
+  valued_on(digits, 10, point - first + places)
+  prove digits[..point - first + places] == text[first..point] + text[min(point + 1, at)..at]
+  prove at == end
+}
+
+// What `write` writes.
+pub spec fn numeral(value: Component, decimals: Decimals) -> [u8] {
+  opaque
+  size = Int(value).abs()
+  (if value < 0 { ['-'] } else { [] })
+    + places_text(size, 0, digit_count(size, decimals + 1), decimals)
+}
+
+spec fn digit_count(size: Int, least: Int) -> Int {
+  require least >= 0
+  decreases 10 - least
+  claim least <= result <= max(least, 9)
+  claim result >= 9 or size < powers_of_ten[result]
+
+  if least < 9 and size >= powers_of_ten[least] { digit_count(size, least + 1) } else { least }
+}
+
+// The places from `place` leftward, where `rest` ends with the digit of that place.
+spec fn places_text(rest: Int, place: Int, digits: Int, decimals: Decimals) -> [u8] {
+  require rest >= 0
+  decreases digits - place
+
+  if place >= digits { return [] }
+  places_text(rest / 10, place + 1, digits, decimals) + place_text(rest, place, decimals)
+}
+
+spec fn place_text(rest: Int, place: Int, decimals: Decimals) -> [u8] {
+  require rest >= 0
+
+  if place == decimals and decimals > 0 {
+    [u8('0' + rest % 10), '.']
+  } else {
+    [u8('0' + rest % 10)]
+  }
+}
+
+spec fn last_digits(n: Int, count: Int) -> [u8] {
+  require n >= 0, count >= 0
+  decreases count
+  claim result.size == count, are_digits(result)
+
+  if count == 0 { [] } else { last_digits(n / 10, count - 1) + [u8('0' + n % 10)] }
+}
+
+proof fn last_digits_read_back(n: Int, count: Int) {
+  require count >= 0, 0 <= n < 10.power(count)
+  decreases count
+  claim value_of_digits(last_digits(n, count), 10) == n
+
+  if count == 0 { return }
+  last_digits_read_back(n / 10, count - 1)
+  adds_digit(last_digits(n / 10, count - 1), u8('0' + n % 10))
+}
+
+proof fn places_are_digits(rest: Int, place: Int, digits: Int, decimals: Decimals) {
+  require rest >= 0, 0 <= place <= digits, decimals < digits
+  decreases digits - place
+
+  all = last_digits(rest, digits - place)
+  claim places_text(rest, place, digits, decimals)
+    == if place <= decimals and decimals > 0 {
+      all[..digits - decimals] + ['.'] + all[digits - decimals..]
+    } else {
+      all
+    }
+
+  if place < digits { places_are_digits(rest / 10, place + 1, digits, decimals) }
+}
+
+// A number that's written stands for the very value that it was written from.
+pub proof fn numeral_reads_back(value: Component, decimals: Decimals) {
+  claim value_of(numeral(value, decimals), decimals) == value
+
+  size = Int(value).abs()
+  digits = digit_count(size, decimals + 1)
+  table_has_powers(min(digits, 9))
+  last_digits_read_back(size, digits)
+  places_are_digits(size, 0, digits, decimals)
+  all = last_digits(size, digits)
+  (whole, fraction) = (all[..digits - decimals], all[digits - decimals..])
+  prove whole + fraction == all
+  unfold numeral(value, decimals)
+  prove numeral(value, decimals) == joined(value < 0, whole, decimals > 0, fraction)
+  value_of_parts(value < 0, whole, decimals > 0, fraction, decimals)
+}
+
+proof fn drops_decimals(text: [u8], shortened: [u8], decimals: Decimals) {
+  (whole, fraction) = (split_at_point(text).0, split_at_point(text).1)
+  places = min(fraction.size, decimals)
+
+  require are_digits(whole + fraction), (whole + fraction).size > 0
+  require shortened == ['0'] + whole + ['.'] + fraction[..places]
+
+  claim value_of(shortened, decimals) is some(value)
+    and value >= 0
+    and is_limit(text, decimals, value)
+  claim every limit: MaxError {
+    if is_limit(text, decimals, limit) { has_component(shortened, 0, shortened.size, decimals) }
+  }
+
+  (kept, dropped) = (fraction[..places], fraction[places..])
+  prove every i in 0..whole.size { whole[i] == (whole + fraction)[i] }
+  prove every i in 0..fraction.size { fraction[i] == (whole + fraction)[whole.size + i] }
+  prove shortened == joined(false, ['0'] + whole, true, kept)
+  value_of_parts(false, ['0'] + whole, true, kept, decimals)
+  joins_digits(['0'], whole + kept)
+  prove ['0'] + whole + kept == ['0'] + (whole + kept)
+  front = value_of_digits(whole + kept, 10)
+  value = front * 10.power(decimals - places)
+  prove value_of(shortened, decimals) == value
+  joins_digits(whole + kept, dropped)
+  prove whole + kept + dropped == whole + fraction
+  joins_powers(places, dropped.size)
+  joins_powers(decimals - places, places)
+  (scale, exact) =
+    (10.power(fraction.size), value_of_digits(whole + fraction, 10) * 10.power(decimals))
+  prove value * scale <= exact < (value + 1) * scale by { cases dropped.size == 0 }
+  prove shortened[0..shortened.size] == shortened
+  prove every limit: MaxError {
+    if is_limit(text, decimals, limit) { limit == value }
+  }
+}
