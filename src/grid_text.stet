@@ -7,11 +7,53 @@
 import parallel
 import ./grid { Decimals, Grid, Side }
 import ./numbers
-import ./wind { Wind }
+import ./wind { Wind, max_component }
+
+part proofs/parsing
 
 pub data BadLine { line_number: Int, message: Text }
 
+// What it means for a text to give a grid. Reading and writing are each proved against this.
+pub spec fn spells(text: [u8], grid: Grid) -> Bool {
+  lines = text.trim_end().line_list()
+  text.ends_with("\n")
+    and lines.size == grid.height + 1
+    and spells_header(lines[0], grid.width, grid.height, grid.decimals)
+    and every y in 0..grid.height { spells_row(lines[y + 1], grid.decimals, grid.row(y)) }
+}
+
+spec fn spells_header(line: [u8], width: Int, height: Int, decimals: Int) -> Bool {
+  words = line.word_list()
+  words.size == 4
+    and words[0] == "wind"
+    and words[1].parse_digits(10) == width
+    and words[2].parse_digits(10) == height
+    and words[3].parse_digits(10) == decimals
+}
+
+spec fn spells_row(line: [u8], decimals: Decimals, row: [Wind]) -> Bool {
+  opaque
+  words = line.word_list()
+  (every c in line { c is ' ' | '\t' or not c.is_space() })
+    and words.size == row.size
+    and every x in 0..row.size { spells_wind(words[x], decimals, row[x]) }
+}
+
+spec fn spells_wind(word: [u8], decimals: Decimals, wind: Wind) -> Bool {
+  opaque
+  (u, v) = word.cut(',')
+  numbers.value_of(u, decimals) == wind.u and numbers.value_of(v else [], decimals) == wind.v
+}
+
 pub fn parse(text: [u8]) -> Grid fails BadLine {
+  claim if succeeds { spells(text, result) }
+  claim every grid: Grid {
+    if spells(text, grid) { succeeds and result == grid }
+  }
+
+  claim never panics
+
+  proof texts_spell_one_grid(text)
   lines = text.trim_end().lines()
   (width, height, decimals) = parse_header(lines.first() else "")
     else fail bad_line(1, "expected `wind WIDTH HEIGHT DECIMALS`, with at most 9 decimals")
@@ -29,15 +71,29 @@ pub fn parse(text: [u8]) -> Grid fails BadLine {
   }
 
   var winds = List.filled(width * height, Wind { u: 0, v: 0 })
-  winds.parallel_chunks(width, (start, edit row) => {
-    y = start / width
-    parse_row(lines[y + 1], decimals, edit row) catch e {
-      fail bad_line(y + 2, match e {
-        numbers.Problem(problem) => problem.message
-        BadRow(_) => "expected {width.with_noun("u,v pair", "u,v pairs")}, with spaces between"
-      })
+
+  // A pass notes its row's problem and doesn't fail, so that a proof can follow the loop.
+  var problems = List<RowProblem?>.filled(height, none)
+  parallel.each_index(height, y => {
+    invariant every k in 0..y {
+      is_outcome(problems[k], lines[k + 1], decimals, winds[k * width..(k + 1) * width])
     }
+
+    problems[y] = row_problem(lines[y + 1], decimals, edit winds.chunk(y, width))
   })
+
+  for y, problem in problems {
+    invariant every k in 0..y { problems[k] is none }
+
+    match problem {
+      none => {}
+      some(:number(reason)) => fail bad_line(y + 2, reason.message)
+      some(:layout) => fail bad_line(
+        y + 2,
+        "expected {width.with_noun("u,v pair", "u,v pairs")}, with spaces between",
+      )
+    }
+  }
 
   Grid { width, height, decimals, winds }
 }
@@ -45,6 +101,11 @@ pub fn parse(text: [u8]) -> Grid fails BadLine {
 fn bad_line(line_number: Int, message: Str) -> BadLine { BadLine { line_number, message } }
 
 fn parse_header(line: [u8]) -> (Side, Side, Decimals)? {
+  claim if result is some((w, h, d)) { spells_header(line, w, h, d) }
+  claim every w: Side, h: Side, d: Decimals {
+    if spells_header(line, w, h, d) { result == (w, h, d) }
+  }
+
   ["wind", width, height, decimals] = line.words().list() else return none
   (
     try Side.of(try width.parse_digits(10)),
@@ -53,25 +114,57 @@ fn parse_header(line: [u8]) -> (Side, Side, Decimals)? {
   )
 }
 
+type RowProblem = number(numbers.Problem) | layout
 type BadRow {}
 
-fn parse_row(line: [u8], decimals: Decimals, edit row: [Wind]) {
-  var at: Size = 0
-  _ = skip_spaces(line, edit at)
-  for edit wind in row {
-    if at == line.size { fail BadRow {} }
-    u = numbers.read(line, edit at, decimals)
-    if line.get(at) != ',' { fail BadRow {} }
-    at += 1
-    wind = Wind { u, v: numbers.read(line, edit at, decimals) }
-    if not skip_spaces(line, edit at) and at < line.size { fail BadRow {} }
+fn row_problem(line: [u8], decimals: Decimals, edit row: [Wind]) -> RowProblem? {
+  claim is_outcome(result, line, decimals, row)
+
+  parse_row(line, decimals, edit row) catch e {
+    return match e {
+      numbers.Problem(reason) => :number(reason)
+      BadRow(_) => :layout
+    }
   }
 
+  none
+}
+
+fn parse_row(line: [u8], decimals: Decimals, edit row: [Wind]) {
+  claim if succeeds { spells_row(line, decimals, row) }
+  claim if is_row(line, decimals, row.size) { succeeds }
+  claim never panics
+
+  var at: Size = 0
+  _ = skip_spaces(line, edit at)
+  proof begins_row(line, at)
+  for x in 0..row.size {
+    invariant is_at_word(line, at, x), is_gap(line, at, at)
+    invariant every i in 0..x { spells_wind(line.word_list()[i], decimals, row[i]) }
+
+    proof finds_wind(line, x, at, decimals, row.size)
+    if at == line.size { fail BadRow {} }
+    spec start = at
+    u = numbers.read(line, edit at, decimals)
+    spec comma = at
+    if line.get(at) != ',' { fail BadRow {} }
+    at += 1
+    row[x] = Wind { u, v: numbers.read(line, edit at, decimals) }
+    spec end = at
+    if not skip_spaces(line, edit at) and at < line.size { fail BadRow {} }
+    proof reads_wind(line, x, start, comma, end, at, decimals, row[x])
+  }
+
+  proof ends_row(line, at, decimals, row.size)
   if at < line.size { fail BadRow {} }
+  proof unfold spells_row(line, decimals, row)
 }
 
 // Returns whether there were any.
 inline fn skip_spaces(line: [u8], edit at: Size) -> Bool {
+  proved require at <= line.size
+  claim is_gap(line, old at, at), result == (at > old at)
+
   start = at
   while at < line.size and line[at] is ' ' | '\t' { at += 1 }
   at > start

@@ -51,3 +51,7 @@ test "a size that the file can't fill takes no memory" {
   expect refusal("wind 1 2000000000 0\n1,1\n")
     == "1: the height is 2000000000, but the count of rows is 1"
 }
+
+test "the first bad row is the one that's named" {
+  expect refusal("wind 1 3 0\n1,1\n1,x\n1 1\n") == "3: expected a number such as -12.5"
+}
