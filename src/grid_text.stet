@@ -9,18 +9,24 @@ import ./grid { Decimals, Grid, Side }
 import ./numbers
 import ./wind { Wind, max_component }
 
-part proofs/parsing
+part proofs/parsing, proofs/writing
 
 pub data BadLine { line_number: Int, message: Text }
 
 // What it means for a text to give a grid. Reading and writing are each proved against this.
 pub spec fn spells(text: [u8], grid: Grid) -> Bool {
-  lines = text.trim_end().line_list()
+  lines = lines_of(text)
   text.ends_with("\n")
     and lines.size == grid.height + 1
     and spells_header(lines[0], grid.width, grid.height, grid.decimals)
     and every y in 0..grid.height { spells_row(lines[y + 1], grid.decimals, grid.row(y)) }
 }
+
+spec fn lines_of(text: [u8]) -> List<List<u8>> { trimmed_end(text).line_list() }
+
+const whitespace = ascii_set(" \t\n\r\x0c")
+
+spec fn trimmed_end(text: [u8]) -> [u8] { text[..text.skip_back(whitespace)] }
 
 spec fn spells_header(line: [u8], width: Int, height: Int, decimals: Int) -> Bool {
   words = line.word_list()
@@ -172,35 +178,81 @@ inline fn skip_spaces(line: [u8], edit at: Size) -> Bool {
 
 const pieces_at_once = 16
 
-// Passes the text to `add` a piece at a time, so that it's never all in memory.
-pub fn write<E>(grid: Grid, add: fn([u8]) fails E, piece_size: Int = 1 << 15) {
-  add("wind {grid.width} {grid.height} {grid.decimals}\n")
+// Passes the text to `add` a piece at a time, so that it's never all in memory. The result is for
+// proofs, and is those pieces joined.
+pub fn write<E>(
+  grid: Grid,
+  add: fn([u8]) fails E,
+  piece_size: Int = 1 << 15,
+) -> ProofOnly<List<u8>> {
+  require 1 <= piece_size <= 1 << 32
+  claim if succeeds { spells(result, grid) }
+
+  var sent: ProofOnly<List<u8>> = proof_only([])
+  send("wind {grid.width} {grid.height} {grid.decimals}\n", add, edit sent)
 
   total = grid.winds.size
-  for first in 0..total by piece_size * pieces_at_once {
+  var done = 0
+  while done < total {
+    invariant 0 <= done <= total, sent == header_text(grid) + ['\n'] + winds_text(grid, 0, done)
+
+    first = done
     count = min((total - first).ceil_div(piece_size), pieces_at_once)
     pieces = parallel.filled_by(count, i => {
-      start = first + i * piece_size
-      piece_text(grid, start, min(start + piece_size, total))
+      piece_text(grid, first + i * piece_size, min(first + (i + 1) * piece_size, total))
     })
 
-    for piece in pieces { add(piece) }
+    for i, piece in pieces {
+      invariant done == min(first + i * piece_size, total)
+      invariant sent == header_text(grid) + ['\n'] + winds_text(grid, 0, done)
+
+      end = min(first + (i + 1) * piece_size, total)
+      prove piece == winds_text(grid, done, end)
+      proof winds_text_splits(grid, 0, done, end)
+      send(piece, add, edit sent)
+      done = end
+    }
   }
+
+  proof text_spells_grid(grid)
+  sent
+}
+
+// This has to be the only call of `add`, or the claim about what was sent would miss some.
+inline fn send<E>(piece: [u8], add: fn([u8]) fails E, edit sent: ProofOnly<List<u8>>) {
+  add(piece)
+  sent = proof_only(sent + piece)
 }
 
 fn piece_text(grid: Grid, start: Int, end: Int) -> List<u8> {
+  require 0 <= start <= end <= grid.winds.size, end - start <= 1 << 32
+  claim result == winds_text(grid, start, end)
+  claim never panics
+
   var text = List.filled((end - start) * 2 * (numbers.max_text_size + 1), u8(0))
   var at: Size = 0, x = start % grid.width
-  for wind in grid.winds[start..end] {
+  for i, wind in grid.winds[start..end] {
+    invariant at <= i * 2 * (numbers.max_text_size + 1), x == (start + i) % grid.width
+    invariant text[..at] == winds_text(grid, start, start + i)
+
+    spec earlier = text[..at]
     numbers.write(wind.u, grid.decimals, edit text, edit at)
-    text[at] = ','
-    at += 1
+    put(',', edit text, edit at)
     numbers.write(wind.v, grid.decimals, edit text, edit at)
+    prove text[..at] == earlier + wind_text(wind, grid.decimals)
+    proof next_column(start + i, grid.width)
     x = if x + 1 == grid.width { 0 } else { x + 1 }
-    text[at] = if x == 0 { '\n' } else { ' ' }
-    at += 1
+    put(if x == 0 { '\n' } else { ' ' }, edit text, edit at)
   }
 
   text.truncate(at)
   text
+}
+
+inline fn put(byte: u8, edit text: [u8], edit at: Size) {
+  require at < text.size
+  claim at == old at + 1, text[..at] == (old text)[..old at] + [byte]
+
+  text[at] = byte
+  at += 1
 }

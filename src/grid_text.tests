@@ -2,7 +2,7 @@ import ./helpers { Small, arrow, tiled }
 
 fn text_of(grid: Grid, piece_size: Int) -> List<u8> {
   var text = List<u8>()
-  write(grid, piece => text.extend(piece), piece_size)
+  _ = write(grid, piece => text.extend(piece), piece_size)
   text
 }
 

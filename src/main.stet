@@ -78,7 +78,7 @@ fn unpack(from: Path, to: Path) {
     fail Refused { message: "{from}: {problem.message}" }
   }
 
-  io.save_or_print(to, add => grid_text.write(decoded, add))
+  io.save_or_print(to, add => { _ = grid_text.write(decoded, add) })
 }
 
 // Packing loses digits, so an original that was overwritten couldn't be had again.

@@ -215,7 +215,7 @@ proof fn lines_take_room(text: [u8], first: Int, room: Int) {
 proof fn spelled_grid(text: [u8], grid: Grid) {
   require spells(text, grid)
 
-  lines = text.trim_end().line_list()
+  lines = lines_of(text)
   claim every y in 0..grid.height { is_row(lines[y + 1], grid.decimals, grid.width) }
   claim 4 * (grid.width * grid.height) <= text.size
 
@@ -225,7 +225,7 @@ proof fn spelled_grid(text: [u8], grid: Grid) {
     spelled_row(lines[i], grid.decimals, grid.row(i - 1))
   }
 
-  lines_take_room(text.trim_end(), 1, 4 * grid.width)
+  lines_take_room(trimmed_end(text), 1, 4 * grid.width)
 }
 
 proof fn same_rows(line: [u8], decimals: Decimals, a: [Wind], b: [Wind]) {
@@ -247,13 +247,13 @@ proof fn same_grids(text: [u8], a: Grid, b: Grid) {
   prove every i in 0..a.winds.size { a.winds[i] == b.winds[i] } by {
     (x, y) = (i % a.width, i / a.width)
     prove 0 <= y < a.height
-    same_rows(text.trim_end().line_list()[y + 1], a.decimals, a.row(y), b.row(y))
+    same_rows(lines_of(text)[y + 1], a.decimals, a.row(y), b.row(y))
     prove a.row(y)[x] == b.row(y)[x]
   }
 }
 
 proof fn texts_spell_one_grid(text: [u8]) {
-  lines = text.trim_end().line_list()
+  lines = lines_of(text)
   claim every a: Grid, b: Grid {
     if spells(text, a) and spells(text, b) { a == b }
   } by {
