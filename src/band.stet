@@ -6,7 +6,8 @@ import cursor
 import leb128
 import ./grid { Side }
 import ./plane
-import ./range_coder { Damaged, Decoder, Encoder, Model, max_symbols_per_byte }
+import ./range_coder { Damaged, Decoder, Encoder, Model }
+import ./span { max_symbols_per_byte }
 import ./steps { Level, MaxError, Step, nearest_count, step_at }
 import ./wind { Component, Wind }
 

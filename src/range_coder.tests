@@ -1,6 +1,6 @@
 import random
+import ./span { max_symbols_per_byte }
 
-type Natural = Int where it >= 0
 type Item = symbol(Symbol) | number(Natural) | byte(u8)
 
 fn encoded(items: [Item]) -> List<u8> {
