@@ -6,25 +6,51 @@ import cursor
 import leb128
 import ./grid { Side }
 import ./plane
-import ./range_coder { Damaged, Decoder, Encoder, Model }
-import ./span { max_symbols_per_byte }
+import ./range_coder { Damaged, Decoder, Encoder, Model, Natural }
+import ./span { Span, max_symbols_per_byte }
 import ./steps { Level, MaxError, Step, nearest_count, step_at }
 import ./wind { Component, Wind }
 
+part proofs/band
+
+// Whether `bytes` are a band of these winds.
+pub spec fn holds(bytes: [u8], winds: [Wind], width: Side, max_error: MaxError) -> Bool {
+  opaque
+  any us: List<u8>, vs: List<u8>, corrections: List<u8> {
+    bytes == joined(us, vs, corrections)
+      and parts_hold(us, vs, corrections, winds, width, max_error)
+  }
+}
+
 pub fn encode(winds: [Wind], width: Side, max_error: MaxError) -> List<u8> {
+  require winds.size % width == 0
+  claim holds(result, winds, width, max_error), winds.size <= max_winds(result)
+  claim never panics
+
   step = step_at(0, max_error)
   var us = List.filled(winds.size, Component(0)), vs = List.filled(winds.size, Component(0))
   var corrected = List<Int>()
   for i, wind in winds {
+    invariant every k in 0..i {
+      us[k] == u_counts(winds, step)[k] and vs[k] == v_counts(winds, step)[k]
+    }
+
+    invariant lists_corrections(corrected, winds, step, i)
+
     (u, v) = (nearest_count(wind.u, step), nearest_count(wind.v, step))
     (us[i], vs[i]) = (i32(u), i32(v))
     if u * step != wind.u or v * step != wind.v { corrected.push(i) }
   }
 
+  prove us == u_counts(winds, step), vs == v_counts(winds, step)
+  (u_bytes, v_bytes) = (plane.encode(us, width), plane.encode(vs, width))
+  corrections = encode_corrections(winds, corrected, max_error)
   var bytes = List<u8>()
-  cursor.put_length_prefixed(edit bytes, plane.encode(us, width))
-  cursor.put_length_prefixed(edit bytes, plane.encode(vs, width))
-  cursor.put_length_prefixed(edit bytes, encode_corrections(winds, corrected, max_error))
+  cursor.put_length_prefixed(edit bytes, u_bytes)
+  cursor.put_length_prefixed(edit bytes, v_bytes)
+  cursor.put_length_prefixed(edit bytes, corrections)
+  prove bytes == joined(u_bytes, v_bytes, corrections)
+  prove parts_hold(u_bytes, v_bytes, corrections, winds, width, max_error)
   bytes
 }
 
@@ -32,81 +58,227 @@ pub fn encode(winds: [Wind], width: Side, max_error: MaxError) -> List<u8> {
 pub fn max_winds(bytes: [u8]) -> Int { bytes.size * max_symbols_per_byte / 2 }
 
 pub fn decode(bytes: [u8], width: Side, max_error: MaxError, edit winds: [Wind]) {
-  var input = cursor.new(bytes)
-  (u_bytes, v_bytes, corrections) = {
-    (input.length_prefixed(), input.length_prefixed(), input.length_prefixed())
-  } catch _ {
-    fail Damaged {}
+  claim every original: List<Wind> {
+    if original.size == winds.size and holds(bytes, original, width, max_error) {
+      succeeds and winds == original
+    }
   }
 
-  if not input.is_at_end() { fail Damaged {} }
+  claim never panics
+
+  (u_bytes, v_bytes, corrections) = split(bytes) else fail Damaged {}
+  prove every original: List<Wind> {
+    if holds(bytes, original, width, max_error) {
+      parts_hold(u_bytes, v_bytes, corrections, original, width, max_error)
+    }
+  }
+
   us = plane.decode(u_bytes, winds.size, width)
   vs = plane.decode(v_bytes, winds.size, width)
+  decode_corrections(corrections, us, vs, max_error, edit winds)
+}
+
+fn split(bytes: [u8]) -> ([u8], [u8], [u8])? {
+  claim every a: List<u8>, b: List<u8>, c: List<u8> {
+    if bytes == joined(a, b, c) {
+      result is some(parts) and parts.0 == a and parts.1 == b and parts.2 == c
+    }
+  }
+
+  var input = cursor.new(bytes)
+  parts = {
+    (input.length_prefixed(), input.length_prefixed(), input.length_prefixed())
+  } catch _ {
+    return none
+  }
+
+  if input.is_at_end() { parts } else { none }
+}
+
+fn decode_corrections(
+  bytes: [u8],
+  us: [Component],
+  vs: [Component],
+  max_error: MaxError,
+  edit winds: [Wind],
+) {
+  require us.size == winds.size, vs.size == winds.size
+  claim every original: List<Wind> {
+    if corrects(bytes, us, vs, original, max_error) { succeeds and winds == original }
+  }
+
+  claim never panics
 
   step = step_at(0, max_error)
-  var decoder = Decoder.new(corrections), history = History.new(), done = 0
+  var decoder = Decoder.new(bytes), history = History.new(), done = 0
   loop {
+    spec progress = Progress { span: decoder.span, history }
+
+    invariant 0 <= done <= winds.size, decoder.bytes == bytes
+    invariant every original: List<Wind> {
+      if corrects(bytes, us, vs, original, max_error) {
+        progress.last_span(original, max_error, done).ends_in(bytes)
+          and every k in 0..done { winds[k] == original[k] }
+      }
+    }
+
+    spec before = Progress { span: decoder.span, history }
+    proof has_next_gap(before, bytes, max_error, done)
     gap = decoder.get_number(edit history.gap_model())
     if gap > winds.size - done { fail Damaged {} }
+    spec after_gap = Progress { span: decoder.span, history }
+    prove every original: List<Wind> {
+      if corrects(bytes, us, vs, original, max_error) {
+        done + gap == next_corrected(original, step, done) and after_gap == before.after_gap(gap)
+      }
+    }
+
     for i in done..done + gap {
+      invariant every original: List<Wind> {
+        if corrects(bytes, us, vs, original, max_error) {
+          every k in 0..i { winds[k] == original[k] }
+        }
+      }
+
       winds[i] = Wind { u: scaled(us[i], step), v: scaled(vs[i], step) }
     }
 
     done += gap
     if done == winds.size { break }
 
-    history.note_gap(gap)
-    level = Level.of(decoder.get_number(edit history.level_model())) else fail Damaged {}
-    history.note_level(level)
-    fine = step_at(level, max_error)
-    (near_u, near_v) = history.expected(winds[..done], us[done] * step, vs[done] * step)
-    u = get_change(edit decoder, edit history.change_model(), near_u, fine)
-    v = get_change(edit decoder, edit history.change_model(), near_v, fine)
-    winds[done] = Wind { u, v }
+    prove every original: List<Wind> {
+      if corrects(bytes, us, vs, original, max_error) {
+        winds[..done].last() == original[..done].last()
+          and after_gap.after_wind(gap, original[..done].last(), original[done], max_error).span
+            .contains(bytes)
+      }
+    }
+
+    wind =
+      get_wind(edit decoder, edit history, gap, winds[..done].last(), us[done], vs[done], max_error)
+    winds[done] = wind
     done += 1
   }
 
   decoder.finish()
 }
 
-inline fn scaled(count: Int, step: Step) -> Component {
+inline fn scaled(count: Component, step: Step) -> Component {
   Component.of(count * step) else fail Damaged {}
 }
 
 // Each correction has the count of winds since the last, a level, and a change in each component in
 // that level's steps. One more count reaches the end of the band.
 fn encode_corrections(winds: [Wind], corrected: [Int], max_error: MaxError) -> List<u8> {
-  step = step_at(0, max_error)
+  proved require lists_corrections(corrected, winds, widest_step(max_error), winds.size)
+  claim Progress.new().last_span(winds, max_error, 0).ends_in(result)
+  claim never panics
+
   var encoder = Encoder.new(), history = History.new(), done = 0
-  for i in corrected {
-    wind = winds[i]
+  for k, i in corrected {
+    invariant done == if k == 0 { 0 } else { corrected[k - 1] + 1 }
+    invariant 0 <= done <= winds.size
+    invariant Progress { span: encoder.span, history }.last_span(winds, max_error, done)
+      == Progress.new().last_span(winds, max_error, 0)
+
+    proof finds_correction(corrected, winds, widest_step(max_error), k)
+    spec before = Progress { span: encoder.span, history }
     encoder.put_number(edit history.gap_model(), i - done)
-    history.note_gap(i - done)
-    level = widest_level(wind, max_error)
-    encoder.put_number(edit history.level_model(), level)
-    history.note_level(level)
-    fine = step_at(level, max_error)
-    (u, v) = (nearest_count(wind.u, step), nearest_count(wind.v, step))
-    (near_u, near_v) = history.expected(winds[..i], u * step, v * step)
-    put_change(edit encoder, edit history.change_model(), near_u, fine, wind.u)
-    put_change(edit encoder, edit history.change_model(), near_v, fine, wind.v)
+    prove Progress { span: encoder.span, history } == before.after_gap(i - done)
+    put_wind(edit encoder, edit history, i - done, winds[..i].last(), winds[i], max_error)
     done = i + 1
   }
 
+  proof finds_correction(corrected, winds, widest_step(max_error), corrected.size)
   encoder.put_number(edit history.gap_model(), winds.size - done)
   encoder.finish()
 }
 
-fn put_change(edit encoder: Encoder, edit model: Model, near: Int, fine: Step, value: Component) {
-  encoder.put_number(edit model, Int(leb128.zigzag(value / fine - in_steps(near, fine))))
+// Writes the rest of a correction, after its gap. `last` is the wind before this one.
+fn put_wind(
+  edit encoder: Encoder,
+  edit history: History,
+  gap: Int,
+  last: Wind?,
+  wind: Wind,
+  max_error: MaxError,
+) {
+  claim Progress { span: encoder.span, history }
+    == Progress { span: old encoder.span, history: old history }.after_wind(
+      gap, last, wind, max_error,
+    )
+  claim never panics
+
+  history.note_gap(gap)
+  level = widest_level(wind, max_error)
+  encoder.put_number(edit history.level_model(), level)
+  history.note_level(level)
+  (step, fine) = (step_at(0, max_error), step_at(level, max_error))
+  (u, v) = (nearest_count(wind.u, step), nearest_count(wind.v, step))
+  (near_u, near_v) = history.expected(last, u * step, v * step)
+  encoder.put_number(edit history.change_model(), change(near_u, fine, wind.u))
+  encoder.put_number(edit history.change_model(), change(near_v, fine, wind.v))
 }
 
-fn get_change(edit decoder: Decoder, edit model: Model, near: Int, fine: Step) -> Component {
-  change = leb128.from_zigzag(u64(decoder.get_number(edit model)))
-  scaled(Component.of(in_steps(near, fine) + change) else fail Damaged {}, fine)
+// `u` and `v` are from the planes.
+fn get_wind(
+  edit decoder: Decoder,
+  edit history: History,
+  gap: Int,
+  last: Wind?,
+  u: Component,
+  v: Component,
+  max_error: MaxError,
+) -> Wind {
+  spec before = Progress { span: old decoder.span, history: old history }
+  claim decoder.bytes == old decoder.bytes
+  claim every put: Wind {
+    if before.after_wind(gap, last, put, max_error).span.contains(decoder.bytes)
+        and u == nearest_count(put.u, widest_step(max_error))
+        and v == nearest_count(put.v, widest_step(max_error)) {
+      succeeds
+        and result == put
+        and Progress { span: decoder.span, history } == before.after_wind(gap, last, put, max_error)
+    }
+  }
+
+  claim never panics
+
+  proof finds_wind(Progress { span: decoder.span, history }, decoder.bytes, gap, last, max_error)
+  history.note_gap(gap)
+  level = Level.of(decoder.get_number(edit history.level_model())) else fail Damaged {}
+  history.note_level(level)
+  (step, fine) = (step_at(0, max_error), step_at(level, max_error))
+  (near_u, near_v) = history.expected(last, u * step, v * step)
+  exact_u = changed(near_u, fine, decoder.get_number(edit history.change_model()))
+    else fail Damaged {}
+  exact_v = changed(near_v, fine, decoder.get_number(edit history.change_model()))
+    else fail Damaged {}
+  Wind { u: exact_u, v: exact_v }
 }
 
-fn in_steps(value: Int, step: Step) -> Int { (value + step / 2).floor_div(step) }
+// A component, or a forged count of steps times the step.
+type Near = Int where -(1 << 61) < it < 1 << 61
+
+fn change(near: Near, fine: Step, value: Component) -> Natural {
+  claim if value % fine == 0 { changed(near, fine, result) == value }
+  claim never panics
+
+  Int(leb128.zigzag(value / fine - in_steps(near, fine)))
+}
+
+fn changed(near: Near, fine: Step, number: Natural) -> Component? {
+  claim never panics
+
+  count = try Component.of(in_steps(near, fine) + leb128.from_zigzag(u64(number)))
+  Component.of(count * fine)
+}
+
+fn in_steps(value: Near, step: Step) -> Int {
+  claim result.abs() <= 1 << 61
+
+  (value + step / 2).floor_div(step)
+}
 
 // What the earlier corrections say about the next. Where the wind is lighter than the error limit,
 // they come in long runs, and each is much like the one before.
@@ -146,12 +318,16 @@ fn History.note_level(edit self, level: Level) {
 }
 
 // In a run, a wind is expected to be like the last. Otherwise it's near the planes' u and v.
-fn History.expected(self, earlier: [Wind], u: Int, v: Int) -> (Int, Int) {
-  if @is_in_run and earlier.last() is some(last) { (last.u, last.v) } else { (u, v) }
+fn History.expected(self, last: Wind?, u: Near, v: Near) -> (Near, Near) {
+  if @is_in_run and last is some(wind) { (wind.u, wind.v) } else { (u, v) }
 }
 
 // Returns the first level whose step divides both components.
 fn widest_level(wind: Wind, max_error: MaxError) -> Level {
+  claim wind.u % step_at(result, max_error) == 0, wind.v % step_at(result, max_error) == 0
+  claim never panics
+  claim terminates
+
   for level in 0..30 {
     step = step_at(level, max_error)
     if wind.u % step == 0 and wind.v % step == 0 { return level }

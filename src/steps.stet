@@ -13,6 +13,9 @@ pub fn step_at(level: Level, max_error: MaxError) -> Step { 2 * (max_error >> le
 
 // Returns the number of steps that comes closest to `value`. Steps are odd, so there are no ties.
 pub inline fn nearest_count(value: i32, step: Step) -> Int {
+  claim result.abs() <= Int(value).abs()
+  claim never panics
+
   // A 32-bit division is quicker than a 64-bit one.
   count = Int(u32(Int(value).abs() + step / 2) / u32(step))
   if value < 0 { -count } else { count }
