@@ -10,11 +10,14 @@
 //   4 bytes   a CRC-32 of all of the above
 import crc
 import cursor
+import leb128
 import parallel
 import ./band
 import ./grid { Decimals, Grid, Side }
 import ./steps { MaxError }
 import ./wind { Wind }
+
+part proofs/packed
 
 const magic = "SCP1"
 
@@ -24,32 +27,102 @@ pub table Problem | message: Str {
   malformed       | "the packed field has a good checksum, but impossible contents"
 }
 
+data Header { width: Side, height: Side, band_rows: Side, max_error: MaxError, decimals: Decimals }
+
+fn Header.band_count(self) -> Int { @height.ceil_div(@band_rows) }
+
+// Where a band begins in the list of winds. The one after the last begins at its end.
+fn Header.band_start(self, i: Int) -> Int {
+  require 0 <= i <= @band_count()
+
+  min(i * @band_rows, @height) * @width
+}
+
+// Whether `bytes` are a packed file of exactly this grid.
+pub spec fn holds(bytes: [u8], grid: Grid) -> Bool {
+  opaque
+  any header: Header, bands: List<List<u8>> {
+    is_file(bytes, header, bands) and bands_hold(header, bands, grid)
+  }
+}
+
 // Holds the grid exactly. `max_error` only says which steps most of its winds are on.
 pub fn encode(grid: Grid, max_error: MaxError) -> List<u8> {
+  claim holds(result, grid)
+  claim never panics
+  claim terminates
+
   // Each band's models learn from nothing, so a smaller band would waste too much of its length.
   encode_in_bands(grid, max_error, max(32, (1 << 18).ceil_div(grid.width)))
 }
 
 fn encode_in_bands(grid: Grid, max_error: MaxError, band_rows: Side) -> List<u8> {
-  bands = parallel.filled_by(grid.height.ceil_div(band_rows), i => {
-    (first, end) = (i * band_rows, min((i + 1) * band_rows, grid.height))
-    band.encode(grid.winds[first * grid.width..end * grid.width], grid.width, max_error)
-  })
+  claim holds(result, grid)
+  claim never panics
+
+  header = Header {
+    width: grid.width,
+    height: grid.height,
+    band_rows,
+    max_error,
+    decimals: grid.decimals,
+  }
+
+  bands = parallel.filled_by(header.band_count(), i => encode_band(grid, header, i))
+  prove bands_hold(header, bands, grid)
 
   var bytes = copy magic.bytes
-  for number in [grid.width, grid.height, band_rows, max_error] { bytes.put_le32(u32(number)) }
-  bytes.push(u8(grid.decimals))
-  for coded in bands { cursor.put_length_prefixed(edit bytes, coded) }
+  put_header(edit bytes, header)
+  for i, coded in bands {
+    invariant bytes + bands_from(bands, i) == magic + header_bytes(header) + bands_from(bands, 0)
+
+    cursor.put_length_prefixed(edit bytes, coded)
+  }
+
+  spec checked = bytes
   bytes.put_le32(crc.crc32(0, bytes))
+  prove bytes[..bytes.size - 4] == checked
+  prove is_file(bytes, header, bands)
   bytes
+}
+
+fn encode_band(grid: Grid, header: Header, i: Int) -> List<u8> {
+  require header.width == grid.width, header.height == grid.height, 0 <= i < header.band_count()
+  claim band_holds(header, i, result, grid.winds)
+  claim never panics
+
+  proof band_has_whole_rows(header, i)
+  winds = grid.winds[header.band_start(i)..header.band_start(i + 1)]
+  band.encode(winds, header.width, header.max_error)
+}
+
+fn put_header(edit bytes: List<u8>, header: Header) {
+  claim bytes == old bytes + header_bytes(header)
+
+  bytes.put_le32(u32(header.width))
+  bytes.put_le32(u32(header.height))
+  bytes.put_le32(u32(header.band_rows))
+  bytes.put_le32(u32(header.max_error))
+  bytes.push(u8(header.decimals))
 }
 
 pub fn decode(bytes: [u8]) -> Grid fails Problem {
   claim if succeeds { has_good_checksum(bytes) }
+  claim every grid: Grid {
+    if holds(bytes, grid) { succeeds and result == grid }
+  }
+
+  claim never panics
+  claim terminates
 
   if not bytes.starts_with(magic) { fail :not_packed }
   if not has_good_checksum(bytes) { fail :bad_checksum }
   decode_checked(bytes[magic.size..bytes.size - 4]) catch _ { fail :malformed }
+}
+
+// Decoding undoes encoding.
+pub proof fn reads_back(grid: Grid, max_error: MaxError) {
+  claim decode(encode(grid, max_error)) == grid
 }
 
 fn has_good_checksum(bytes: [u8]) -> Bool {
@@ -59,27 +132,109 @@ fn has_good_checksum(bytes: [u8]) -> Bool {
 
 // A good checksum is easy to forge, so every number is still tested.
 fn decode_checked(bytes: [u8]) -> Grid {
+  claim every header: Header, bands: List<List<u8>>, grid: Grid {
+    if bytes == header_bytes(header) + bands_from(bands, 0) and bands_hold(header, bands, grid) {
+      succeeds and result == grid
+    }
+  }
+
+  claim never panics
+
   var input = cursor.new(bytes)
-  width = Side.of(input.le32()) else fail Problem.malformed
-  height = Side.of(input.le32()) else fail Problem.malformed
-  band_rows = Side.of(input.le32()) else fail Problem.malformed
-  max_error = MaxError.of(input.le32()) else fail Problem.malformed
-  decimals = Decimals.of(input.u8()) else fail Problem.malformed
+  found = read_header(edit input)
+  coded = read_bands(input.rest, found)
+  winds = decode_bands(coded, found)
+  Grid { width: found.width, height: found.height, decimals: found.decimals, winds }
+}
+
+fn read_header(edit input: cursor.Cursor) -> Header {
+  claim every header: Header {
+    if (old input.rest).starts_with(header_bytes(header)) {
+      succeeds and result == header and old input.rest == header_bytes(header) + input.rest
+    }
+  }
+
+  Header {
+    width: Side.of(input.le32()) else fail Problem.malformed,
+    height: Side.of(input.le32()) else fail Problem.malformed,
+    band_rows: Side.of(input.le32()) else fail Problem.malformed,
+    max_error: MaxError.of(input.le32()) else fail Problem.malformed,
+    decimals: Decimals.of(input.u8()) else fail Problem.malformed,
+  }
+}
+
+fn read_bands(bytes: [u8], header: Header) -> List<[u8]> {
+  claim if succeeds { result.size == header.band_count() }
 
   // Memory is only set aside for as many winds as the bands could hold.
-  var bands = List<[u8]>()
-  for first in 0..height by band_rows {
+  claim if succeeds { header.width * header.height <= band.max_winds(bytes) }
+  claim every bands: List<List<u8>> {
+    if bytes == bands_from(bands, 0) and are_long_enough(header, bands) {
+      succeeds and every i in 0..bands.size { result[i] == bands[i] }
+    }
+  }
+
+  claim never panics
+
+  var input = cursor.new(bytes), found = List<[u8]>()
+  for i in 0..header.band_count() {
+    invariant found.size == i, input.rest.size <= bytes.size
+    invariant header.band_start(i) <= band.max_winds(bytes) - band.max_winds(input.rest)
+    invariant every bands: List<List<u8>> {
+      if bytes == bands_from(bands, 0) and are_long_enough(header, bands) {
+        input.rest == bands_from(bands, i) and every k in 0..i { found[k] == bands[k] }
+      }
+    }
+
     coded = input.length_prefixed()
-    if min(band_rows, height - first) * width > band.max_winds(coded) { fail Problem.malformed }
-    bands.push(coded)
+    if header.band_start(i + 1) - header.band_start(i) > band.max_winds(coded) {
+      fail Problem.malformed
+    }
+
+    found.push(coded)
   }
 
   if not input.is_at_end() { fail Problem.malformed }
+  found
+}
 
-  var winds = List.filled(width * height, Wind { u: 0, v: 0 })
-  winds.parallel_chunks(band_rows * width, (start, edit part) => {
-    band.decode(bands[start / (band_rows * width)], width, max_error, edit part)
+fn decode_bands(bands: [[u8]], header: Header) -> List<Wind> {
+  require bands.size == header.band_count()
+  claim if succeeds { result.size == header.width * header.height }
+  claim every original: List<Wind> {
+    if all_hold(header, bands, original) { succeeds and result == original }
+  }
+
+  claim never panics
+
+  var winds = List.filled(header.width * header.height, Wind { u: 0, v: 0 })
+  band_size = header.band_start(1)
+
+  // A pass notes its damage and doesn't fail, so that a proof can follow the loop.
+  var is_sound = List.filled(bands.size, false)
+  parallel.each_index(bands.size, i => {
+    invariant every original: List<Wind> {
+      if all_hold(header, bands, original) {
+        (every k in 0..i { is_sound[k] })
+          and winds[..header.band_start(i)] == original[..header.band_start(i)]
+      }
+    }
+
+    proof band_has_whole_rows(header, i)
+    is_sound[i] = decode_band(bands[i], header, edit winds.chunk_up_to(i, band_size))
   })
 
-  Grid { width, height, decimals, winds }
+  if is_sound.has(false) { fail Problem.malformed }
+  winds
+}
+
+fn decode_band(bytes: [u8], header: Header, edit winds: [Wind]) -> Bool {
+  claim every original: List<Wind> {
+    if original.size == winds.size and band.holds(bytes, original, header.width, header.max_error) {
+      result and winds == original
+    }
+  }
+
+  band.decode(bytes, header.width, header.max_error, edit winds) catch _ { return false }
+  true
 }

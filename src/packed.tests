@@ -78,3 +78,16 @@ test "a file from the first version still decodes" {
 
   expect decode(codec.from_hex(lines.join("")) else panic("it's hex")) == first_version_grid()
 }
+
+test "a band may be far taller than its grid" {
+  grid = rounded_storm()
+  expect decode(encode_in_bands(grid, 50, (1 << 31) - 1)) == grid
+}
+
+test "damage in any one band is refused, even under a good checksum" {
+  var bytes = sample()
+  first_band_end = 22 + Int(bytes[21])
+  expect bytes[21] < 128 and first_band_end < bytes.size - 4
+  bytes[each(first_band_end - 1, bytes.size - 5)] ^= 1
+  expect decode(with_new_checksum(bytes)) fails :malformed
+}

@@ -20,6 +20,10 @@ pub fn pack(grid: Grid, max_error: MaxError) -> Packing {
   claim packed.decode(result.bytes) == result.decoded
   claim comparison.compare(grid, result.decoded) == result.found
 
+  // So the checks below never fail. They stay, since a fault of the machine is outside any proof.
+  claim never panics
+  claim terminates
+
   bytes = packed.encode(rounding.round(grid, max_error), max_error)
   decoded = packed.decode(bytes) catch problem {
     panic("a new packed field is unreadable: {problem.message}")
