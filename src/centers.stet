@@ -11,11 +11,13 @@ pub type Half = upper | lower
 // x and y are the column and the row of the cell's northwest corner.
 pub data Triangle { x: u32, y: u32, half: Half }
 
+pub fn Triangle.is_in(self, grid: Grid) -> Bool { @x < grid.width - 1 and @y < grid.height - 1 }
+
 // The winds at the two ends of the cut, and at the northeast or southwest corner.
 pub data Corners { northwest: Wind, southeast: Wind, third: Wind }
 
 pub fn Triangle.corners(self, grid: Grid) -> Corners {
-  require @x < grid.width - 1, @y < grid.height - 1
+  require @is_in(grid)
   spec at = @y * grid.width + @x
   claim result.northwest == grid.winds[at], result.southeast == grid.winds[at + grid.width + 1]
   claim result.third == grid.winds[if @half is :upper { at + 1 } else { at + grid.width }]

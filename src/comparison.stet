@@ -45,6 +45,7 @@ pub fn compare(before: Grid, after: Grid) -> Comparison {
   // It neither misses a broken promise nor raises a false alarm.
   claim result.keeps_every_center() == keeps_centers(before.winds, after.winds, 0, before.width)
   claim if result.keeps_every_center() { keeps_types(before, after) }
+  claim result.fits(before)
   claim never panics
   claim terminates
 
@@ -69,7 +70,15 @@ pub fn compare(before: Grid, after: Grid) -> Comparison {
   }
 
   proof verdict_is_right(found, before, after)
+  proof whole_grid_fits(found, before, after)
   found
+}
+
+// What a report needs: the triangles are in the grid, and the counts can be added up.
+pub spec fn Comparison.fits(self, grid: Grid) -> Bool {
+  @has_room()
+    and 0 <= @largest_error <= 1 << 31
+    and every triangle in @triangles { triangle.is_in(grid) }
 }
 
 // A triangle, with its corners in each grid.
@@ -81,6 +90,7 @@ pub spec fn pairs_in_rows(before: Grid, after: Grid, first: Int, end: Int) -> [P
   require 0 <= first <= end <= before.height
   decreases end
   claim result.size <= 2 * (end - first) * (before.width - 1)
+  claim every pair in result { pair.triangle.is_in(before) }
 
   if end == first { return [] }
   cells = if end == before.height {
@@ -97,7 +107,7 @@ spec fn pairs_in_cells(before: Grid, after: Grid, y: Int, count: Int) -> [Pair] 
   require before.width == after.width, before.height == after.height
   require 0 <= y < before.height - 1, 0 <= count < before.width
   decreases count
-  claim result.size == 2 * count
+  claim result.size == 2 * count, every pair in result { pair.triangle.is_in(before) }
 
   if count == 0 { return [] }
   pairs_in_cells(before, after, y, count - 1)

@@ -1,4 +1,6 @@
 // The stormpack command. Only this module touches files.
+must not panic
+
 import cli
 import io
 import system
@@ -8,7 +10,9 @@ import ./grid_text
 import ./numbers
 import ./packed
 import ./packing
+import ./promises { is_faithful, keeps_centers }
 import ./report
+import ./steps { MaxError }
 
 // Compresses a grid of winds without creating, erasing or changing its calm centers.
 type Command =
@@ -52,6 +56,26 @@ fn run(command: Command) -> u8 {
 }
 
 fn pack(from: Path, to: Path, limit: Str) {
+  // The bytes that are saved unpack to a grid that's faithful to the input, within the given limit.
+  claim before io.save(path, bytes, _) {
+    path == to and any read_grid(source) returned given {
+      source == from and any most: MaxError {
+        numbers.is_limit(limit, given.decimals, most)
+          and is_faithful(given, packed.decode(bytes), most)
+      }
+    }
+  }
+
+  // The report compares the input with what the saved bytes unpack to.
+  claim before report.write(found, first, second, _) {
+    read_grid(_) returned first
+      and any io.save(_, bytes, _) returned _ { packed.decode(bytes) == second }
+      and found == comparison.compare(first, second)
+  }
+
+  claim if succeeds { report.write returned _ }
+  claim never uses files except [files.read, io.save]
+
   refuse_overwriting(from, to)
   original = read_grid(from)
   max_error = numbers.read_limit(limit, original.decimals) catch problem {
@@ -73,8 +97,13 @@ fn pack(from: Path, to: Path, limit: Str) {
 }
 
 fn unpack(from: Path, to: Path) {
+  // The grid that's written is the one that the input decodes to.
+  claim before grid_text.write(written, _, _) {
+    any read_bytes(source) returned bytes { source == from and packed.decode(bytes) == written }
+  }
+
   refuse_overwriting(from, to)
-  decoded = packed.decode(io.reader(from).read_all()) catch packed.Problem(problem) {
+  decoded = packed.decode(read_bytes(from)) catch packed.Problem(problem) {
     fail Refused { message: "{from}: {problem.message}" }
   }
 
@@ -89,6 +118,16 @@ fn refuse_overwriting(from: Path, to: Path) {
 }
 
 fn compare(before_path: Path, after_path: Path) -> u8 {
+  claim if succeeds {
+    any read_grid(a) returned first {
+      any read_grid(b) returned second {
+        a == before_path
+          and b == after_path
+          and (result == 0) == keeps_centers(first.winds, second.winds, 0, first.width)
+      }
+    }
+  }
+
   before = read_grid(before_path)
   after = read_grid(after_path)
   if not after.has_shape_of(before) {
@@ -101,8 +140,15 @@ fn compare(before_path: Path, after_path: Path) -> u8 {
 }
 
 fn read_grid(path: Path) -> Grid {
-  text = io.reader(path).read_all()
+  claim if succeeds {
+    any read_bytes(source) returned text { source == path and grid_text.spells(text, result) }
+  }
+
+  text = read_bytes(path)
   grid_text.parse(text) catch e {
     fail Refused { message: "{path}: line {e.line_number}: {e.message}" }
   }
 }
+
+// A reader also takes a pipe.
+fn read_bytes(path: Path) -> List<u8> { io.reader(path).read_all() }

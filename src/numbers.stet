@@ -160,6 +160,9 @@ pub inline fn write(value: Component, decimals: Decimals, edit text: [u8], edit 
 
 // For a report. The value needn't fit in a component.
 pub fn to_text(value: Size, decimals: Decimals) -> Text {
+  claim value_of(result, decimals) == value
+
+  proof report_reads_back(value, decimals)
   unit = powers_of_ten[decimals]
   if decimals == 0 { "{value}" } else { "{value / unit}.{(value % unit).zero_pad(decimals)}" }
 }

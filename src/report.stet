@@ -5,6 +5,8 @@ import ./grid { Grid }
 import ./numbers
 
 pub fn write<E>(found: Comparison, before: Grid, after: Grid, add: fn([u8]) fails E) {
+  proved require found.fits(before), found.fits(after)
+
   for triangle in found.triangles {
     name = "cell {triangle.x},{triangle.y} {triangle.half.name}"
     add("{name}: {describe(triangle, before)} -> {describe(triangle, after)}\n")
@@ -21,6 +23,8 @@ pub fn size_line(grid: Grid, packed_size: Size) -> Text {
 }
 
 fn describe(triangle: Triangle, grid: Grid) -> Text {
+  require triangle.is_in(grid)
+
   corners = triangle.corners(grid)
   kind = corners.kind(triangle.half) else return "nothing"
   if kind is :flat { return kind.title }
@@ -31,6 +35,8 @@ fn describe(triangle: Triangle, grid: Grid) -> Text {
 }
 
 fn totals(found: Comparison) -> Text {
+  proved require found.has_room()
+
   var text = table_row("triangles with", "before", "after")
   for kind in Kind.all {
     (before, after) = (found.kinds_before[Int(kind)], found.kinds_after[Int(kind)])

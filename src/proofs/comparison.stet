@@ -46,7 +46,7 @@ proof fn adds_pair(found: Comparison, earlier: Comparison, done: [Pair], pair: P
 // A grid has too few triangles for a count to overflow.
 const max_count = 1 << 58
 
-spec fn Comparison.has_room(self) -> Bool {
+pub spec fn Comparison.has_room(self) -> Bool {
   (every i in 0..Kind.all.size {
     0 <= @kinds_before[i] <= max_count and 0 <= @kinds_after[i] <= max_count
   }) and every i in 0..Outcome.all.size { 0 <= @outcomes[i] <= max_count }
@@ -280,4 +280,11 @@ proof fn numbers_cell(x: Int, y: Int, width: Side, height: Side) {
 proof fn locates_cell(i: Int, width: Side, height: Side) {
   require 0 <= i < width * height - width - 1, not is_on_east_edge(i, width)
   claim 0 <= i % width < width - 1, 0 <= i / width < height - 1, i == i / width * width + i % width
+}
+
+proof fn whole_grid_fits(found: Comparison, before: Grid, after: Grid) {
+  require found.covers(before, after, 0, before.height)
+  claim found.fits(before)
+
+  rows_leave_room(found, before, after, 0, before.height)
 }

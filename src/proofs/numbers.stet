@@ -318,3 +318,32 @@ proof fn drops_decimals(text: [u8], shortened: [u8], decimals: Decimals) {
     if is_limit(text, decimals, limit) { limit == value }
   }
 }
+
+proof fn has_few_digits(n: Int, count: Int) {
+  require count >= 1, 0 <= n < 10.power(count)
+  decreases count
+  claim signed_decimal(n).size <= count
+
+  if n >= 10 { has_few_digits(n / 10, count - 1) }
+}
+
+proof fn report_reads_back(value: Size, decimals: Decimals) {
+  unit = powers_of_ten[decimals]
+  (whole, fraction) = (signed_decimal(value / unit), zero_padded(value % unit, decimals))
+  claim value_of(if decimals == 0 { whole } else { whole + ['.'] + fraction }, decimals) == value
+
+  table_has_powers(decimals)
+  int_reads_back(value / unit, 0)
+  int_reads_back(value % unit, decimals)
+  prove are_digits(whole), are_digits(fraction), whole.size > 0
+  prove value_of_digits(whole, 10) == value / unit, value_of_digits(fraction, 10) == value % unit
+  if decimals == 0 {
+    value_of_parts(false, whole, false, [], decimals)
+  } else {
+    has_few_digits(value % unit, decimals)
+    prove fraction.size == decimals
+    joins_digits(whole, fraction)
+    value_of_parts(false, whole, true, fraction, decimals)
+    prove joined(false, whole, true, fraction) == whole + ['.'] + fraction
+  }
+}
