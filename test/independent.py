@@ -4,11 +4,13 @@
 import math
 import os
 import random
+import re
 import subprocess
 from collections import Counter
 from fractions import Fraction
 
 PROGRAM = os.environ["PROGRAM"]
+OUTCOMES = ["kept exactly", "disturbed", "changed in type", "created", "erased"]
 
 
 def write_grid(path, width, height, wind_at):
@@ -28,18 +30,29 @@ def edge_is_calm(a, b):
     return a[0] * b[1] == a[1] * b[0] and a[0] * b[0] + a[1] * b[1] <= 0
 
 
-# Solves corner + s * (along_row - corner) + t * (along_column - corner) = 0. `turn` is 1 if those
-# two directions are east and north, and -1 if they're west and south.
-def calm_point(corner, along_row, along_column, turn):
+def slopes(corner, along_row, along_column):
     a, c = along_row[0] - corner[0], along_row[1] - corner[1]
     b, d = along_column[0] - corner[0], along_column[1] - corner[1]
+    return a, b, c, d
+
+
+# Solves corner + s * (along_row - corner) + t * (along_column - corner) = 0.
+def solve(corner, along_row, along_column):
+    a, b, c, d = slopes(corner, along_row, along_column)
+    s = Fraction(b * corner[1] - d * corner[0], a * d - b * c)
+    t = Fraction(c * corner[0] - a * corner[1], a * d - b * c)
+    return s, t
+
+
+# `turn` is 1 if the row and the column run east and north, and -1 if they run west and south.
+def calm_point(corner, along_row, along_column, turn):
+    a, b, c, d = slopes(corner, along_row, along_column)
     determinant = a * d - b * c
     if determinant == 0:
         edges = [(corner, along_row), (corner, along_column), (along_row, along_column)]
         return "flat calm" if any(edge_is_calm(*edge) for edge in edges) else None
 
-    s = Fraction(b * corner[1] - d * corner[0], determinant)
-    t = Fraction(c * corner[0] - a * corner[1], determinant)
+    s, t = solve(corner, along_row, along_column)
     if s < 0 or t < 0 or s + t > 1:
         return None
     if determinant < 0:
@@ -62,6 +75,56 @@ def calm_points(rows):
                 if kind := calm_point(*triangle):
                     found[x, y, half] = (kind, triangle)
     return found
+
+
+# Checks one side of a line in the report. `center` is none if the triangle has no calm point.
+def check_description(text, x, y, center):
+    kind, triangle = center or ("nothing", None)
+    if kind in ("nothing", "flat calm"):
+        assert text == kind, text
+        return
+
+    s, t = solve(*triangle[:3])
+    column, row = (x + s, y + 1 - t) if triangle[3] == 1 else (x + 1 - s, y + t)
+    mark = " (borderline)" if s == 0 or t == 0 or s + t == 1 else ""
+    found = re.fullmatch(r"(.*) at (\d+\.\d{3}),(\d+\.\d{3})(.*)", text)
+    assert found and (found[1], found[4]) == (kind, mark), text
+
+    # A place is rounded to three decimals, and a tie may go either way.
+    for printed, exact in ((found[2], column), (found[3], row)):
+        assert abs(Fraction(printed) - exact) <= Fraction(1, 2000), text
+
+
+def outcome(old, new):
+    if not old or not new:
+        return "erased" if old else "created"
+    if old[0] != new[0]:
+        return "changed in type"
+    return "kept exactly" if old == new else "disturbed"
+
+
+# Checks each center's line and all of the totals, and returns the count of each outcome.
+def check_report(report, before, after):
+    keys = sorted({*before, *after}, key=lambda key: (key[1], key[0], key[2] == "lower"))
+    outcomes = {key: outcome(before.get(key), after.get(key)) for key in keys}
+    listed = [k for k in keys if outcomes[k] != "kept exactly" or before[k][0] != "flat calm"]
+    lines = [line for line in report if line.startswith("cell ")]
+    assert len(lines) == len(listed)
+    for line, key in zip(lines, listed):
+        x, y, half = key
+        name, old, new = re.split(": | -> ", line)
+        assert name == f"cell {x},{y} {half}", line
+        check_description(old, x, y, before.get(key))
+        check_description(new, x, y, after.get(key))
+
+    old, new = (Counter(kind for kind, _ in centers.values()) for centers in (before, after))
+    for kind in old + new:
+        assert f"{kind:24} {old[kind]:9} {new[kind]:9}" in report, kind
+    assert f"{'any calm point':24} {len(before):9} {len(after):9}" in report
+
+    counts = Counter(outcomes.values())
+    assert ", ".join(f"{counts[title]} {title}" for title in OUTCOMES) in report
+    return counts
 
 
 def check(name, width, height, wind_at, limits):
@@ -87,14 +150,25 @@ def check(name, width, height, wind_at, limits):
         assert 0 < error <= Fraction(limit) * 100, case
 
         assert f"largest error: {error / 100:.2f}" in report, case
-        listed = [line.split(" at ")[0] for line in report if line.startswith("cell ")]
-        assert listed == [
-            f"cell {x},{y} {half}: {kind}"
-            for (x, y, half), (kind, _) in centers.items()
-            if kind != "flat calm"
-        ], case
-        for kind, count in Counter(kind for kind, _ in centers.values()).items():
-            assert f"{kind:24} {count:9} {count:9}" in report, case
+        check_report(report, centers, centers)
+
+
+# Compares a grid with a copy in which every fifth wind is another, as a careless coder might give.
+def check_spoiled(width, height, wind_at):
+    write_grid("grid", width, height, wind_at)
+    before = read_grid("grid")
+    write_grid(
+        "spoiled",
+        width,
+        height,
+        lambda x, y: wind_at(x, y) if (x + 2 * y) % 5 == 0 else tuple(n / 100 for n in before[y][x]),
+    )
+
+    result = subprocess.run([PROGRAM, "compare", "grid", "spoiled"], capture_output=True, text=True)
+    assert result.returncode == 1
+    after = read_grid("spoiled")
+    counts = check_report(result.stdout.splitlines(), calm_points(before), calm_points(after))
+    assert all(counts[title] > 0 for title in OUTCOMES)
 
 
 rng = random.Random(1)
@@ -128,3 +202,4 @@ check("calm land", 90, 70, with_calm_land, ["0.019", "1", "50"])
 check("light and variable", 60, 60, light_and_variable, ["0.01", "0.04", "1"])
 check("centered", 41, 41, centered_on_a_grid_point, ["0.2", "3"])
 check("strongest", 40, 40, strongest, ["1000", "9999999.99"])
+check_spoiled(50, 150, light_and_variable)
