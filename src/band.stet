@@ -67,11 +67,6 @@ pub fn decode(bytes: [u8], width: Side, max_error: MaxError, edit winds: [Wind])
   claim never panics
 
   (u_bytes, v_bytes, corrections) = split(bytes) else fail Damaged {}
-  prove every original: List<Wind> {
-    if holds(bytes, original, width, max_error) {
-      parts_hold(u_bytes, v_bytes, corrections, original, width, max_error)
-    }
-  }
 
   us = plane.decode(u_bytes, winds.size, width)
   vs = plane.decode(v_bytes, winds.size, width)

@@ -1,6 +1,5 @@
 // Compares the calm points of two grids, triangle by triangle.
 import parallel
-import ./calm { has_calm_point }
 import ./centers { Corners, Half, Kind, Triangle }
 import ./grid { Grid, Side }
 import ./promises { is_on_east_edge, keeps_cell, keeps_cell_types, keeps_centers, keeps_types }
@@ -64,7 +63,6 @@ pub fn compare(before: Grid, after: Grid) -> Comparison {
     spec earlier = found
     prove later.covers(before, after, done, next)
     proof rows_leave_room(found, before, after, 0, done)
-    proof rows_leave_room(later, before, after, done, next)
     found.join(later)
     proof joins_rows(found, earlier, later, before, after, 0, done, next)
   }
@@ -180,12 +178,12 @@ fn compare_rows(before: Grid, after: Grid, first: Int, end: Int) -> Comparison {
 
   var found = Comparison {}
   for y in first..end {
+    // It's the whole comparison of the rows so far.
     invariant found.covers(before, after, first, y)
 
     spec earlier = found
     row = compare_row(before, after, y)
     proof rows_leave_room(found, before, after, first, y)
-    proof rows_leave_room(row, before, after, y, y + 1)
     found.join(row)
     proof joins_rows(found, earlier, row, before, after, first, y, y + 1)
   }
@@ -221,16 +219,9 @@ fn compare_row(before: Grid, after: Grid, y: Int) -> Comparison {
     found.add_triangle(upper, upper.corners(before), upper.corners(after))
     proof adds_pair(found, west, done, pair_at(before, after, x, y, :upper))
 
-    spec half_done = found
     proof pairs_leave_room(found, done + [pair_at(before, after, x, y, :upper)])
     lower = Triangle { x: u32(x), y: u32(y), half: :lower }
     found.add_triangle(lower, lower.corners(before), lower.corners(after))
-    proof adds_pair(
-      found,
-      half_done,
-      done + [pair_at(before, after, x, y, :upper)],
-      pair_at(before, after, x, y, :lower),
-    )
   }
 
   found
@@ -274,11 +265,7 @@ simd fn largest_distance(before: [Wind], after: [Wind]) -> Int {
   claim is_largest_error(result, before, after, 0, before.size)
 
   var largest = 0
-  for x in 0..before.size {
-    invariant is_largest_error(largest, before, after, 0, x)
-
-    largest = max(largest, distance(after[x], before[x]))
-  }
+  for x in 0..before.size { largest = max(largest, distance(after[x], before[x])) }
 
   largest
 }

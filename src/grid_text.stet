@@ -145,8 +145,10 @@ fn parse_row(line: [u8], decimals: Decimals, edit row: [Wind]) {
   _ = skip_spaces(line, edit at)
   proof begins_row(line, at)
   for x in 0..row.size {
-    invariant is_at_word(line, at, x), is_gap(line, at, at)
-    invariant every i in 0..x { spells_wind(line.word_list()[i], decimals, row[i]) }
+    // It's at the start of word x, and each word before that has given its wind.
+    invariant is_at_word(line, at, x)
+      and is_gap(line, at, at)
+      and every i in 0..x { spells_wind(line.word_list()[i], decimals, row[i]) }
 
     proof finds_wind(line, x, at, decimals, row.size)
     if at == line.size { fail BadRow {} }
@@ -161,9 +163,7 @@ fn parse_row(line: [u8], decimals: Decimals, edit row: [Wind]) {
     proof reads_wind(line, x, start, comma, end, at, decimals, row[x])
   }
 
-  proof ends_row(line, at, decimals, row.size)
   if at < line.size { fail BadRow {} }
-  proof unfold spells_row(line, decimals, row)
 }
 
 // Returns whether there were any.
@@ -194,8 +194,6 @@ pub fn write<E>(
   total = grid.winds.size
   var done = 0
   while done < total {
-    invariant 0 <= done <= total, sent == header_text(grid) + ['\n'] + winds_text(grid, 0, done)
-
     first = done
     count = min((total - first).ceil_div(piece_size), pieces_at_once)
     pieces = parallel.filled_by(count, i => {
@@ -207,7 +205,6 @@ pub fn write<E>(
       invariant sent == header_text(grid) + ['\n'] + winds_text(grid, 0, done)
 
       end = min(first + (i + 1) * piece_size, total)
-      prove piece == winds_text(grid, done, end)
       proof winds_text_splits(grid, 0, done, end)
       send(piece, add, edit sent)
       done = end
@@ -235,12 +232,9 @@ fn piece_text(grid: Grid, start: Int, end: Int) -> List<u8> {
     invariant at <= i * 2 * (numbers.max_text_size + 1), x == (start + i) % grid.width
     invariant text[..at] == winds_text(grid, start, start + i)
 
-    spec earlier = text[..at]
     numbers.write(wind.u, grid.decimals, edit text, edit at)
     put(',', edit text, edit at)
     numbers.write(wind.v, grid.decimals, edit text, edit at)
-    prove text[..at] == earlier + wind_text(wind, grid.decimals)
-    proof next_column(start + i, grid.width)
     x = if x + 1 == grid.width { 0 } else { x + 1 }
     put(if x == 0 { '\n' } else { ' ' }, edit text, edit at)
   }

@@ -97,11 +97,9 @@ inline fn add_digits(
 
   start = at
   while at < text.size and text[at].is_digit() and value <= max_component {
-    invariant start <= at <= text.size, every i in start..at { '0' <= text[i] <= '9' }
-    invariant value == value_of_digits(earlier + text[start..at], 10)
+    // `earlier` is the digits that `value` began with.
+    invariant start <= at <= text.size, value == value_of_digits(earlier + text[start..at], 10)
 
-    proof adds_digit(earlier + text[start..at], text[at])
-    prove earlier + text[start..at + 1] == earlier + text[start..at] + [text[at]]
     value = value * 10 + Int(text[at] - '0')
     at += 1
   }
@@ -132,8 +130,6 @@ pub inline fn write(value: Component, decimals: Decimals, edit text: [u8], edit 
 
   spec first = at
   spec signed = text[..at]
-  prove signed == (old text)[..old at] + if value < 0 { ['-'] } else { [] }
-  prove digits == digit_count(rest, decimals + 1)
   at += digits + Int(decimals > 0)
 
   var next = at
@@ -143,7 +139,6 @@ pub inline fn write(value: Component, decimals: Decimals, edit text: [u8], edit 
     invariant places_text(rest, place, digits, decimals) + text[next..at]
       == places_text(Int(value).abs(), 0, digits, decimals)
 
-    spec done = text[next..at]
     if place == decimals and decimals > 0 {
       next -= 1
       text[next] = '.'
@@ -151,11 +146,8 @@ pub inline fn write(value: Component, decimals: Decimals, edit text: [u8], edit 
 
     next -= 1
     text[next] = '0' + u8(rest % 10)
-    prove text[next..at] == place_text(rest, place, decimals) + done
     rest /= 10
   }
-
-  prove text[..at] == text[..first] + text[first..at]
 }
 
 // For a report. The value needn't fit in a component.

@@ -79,10 +79,7 @@ fn encode_in_bands(grid: Grid, max_error: MaxError, band_rows: Side) -> List<u8>
     cursor.put_length_prefixed(edit bytes, coded)
   }
 
-  spec checked = bytes
   bytes.put_le32(crc.crc32(0, bytes))
-  prove bytes[..bytes.size - 4] == checked
-  prove is_file(bytes, header, bands)
   bytes
 }
 
@@ -91,7 +88,6 @@ fn encode_band(grid: Grid, header: Header, i: Int) -> List<u8> {
   claim band_holds(header, i, result, grid.winds)
   claim never panics
 
-  proof band_has_whole_rows(header, i)
   winds = grid.winds[header.band_start(i)..header.band_start(i + 1)]
   band.encode(winds, header.width, header.max_error)
 }

@@ -189,7 +189,6 @@ pub simd fn encode(values: [Component], width: Side) -> List<u8> {
   }
 
   bytes = encoder.finish()
-  prove holds_by(bytes, values, width, predictor)
   bytes
 }
 
@@ -271,7 +270,6 @@ inline fn get_value(
     high += extra
   }
 
-  proof high_bits_fit(high, guess.shift)
   rank = (high << guess.shift) | decoder.get_bits(guess.shift)
   Component.of(guess.value_of(rank)) else fail Damaged {}
 }

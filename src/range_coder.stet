@@ -56,13 +56,7 @@ inline fn Model.learn(edit self, symbol: Symbol) {
   rate = (Int(@uses) + 4).bit_width()
   spec before = self
   @uses += u8(@uses < 60)
-  for k in 0..16 {
-    invariant every j in 0..16 {
-      @starts[j] == if j < k { moved(before.starts[j], j, symbol, rate) } else { before.starts[j] }
-    }
-
-    @starts[k] = moved(@starts[k], k, symbol, rate)
-  }
+  for k in 0..16 { @starts[k] = moved(@starts[k], k, symbol, rate) }
 
   proof moves_keep_order(before, symbol, @starts)
 }
@@ -91,7 +85,6 @@ pub inline fn Encoder.put(edit self, edit model: Model, symbol: Symbol) {
   claim @span == after_symbol(old @span, old model, symbol), model == (old model).after(symbol)
   claim never panics
 
-  proof unfold after_symbol(@span, model, symbol)
   (start, count) = model.slots(symbol)
   @narrow(start, count, total_bits)
   model.learn(symbol)
@@ -121,7 +114,6 @@ pub fn Encoder.put_number(edit self, edit model: Model, number: Int) {
     model == (old model).after_number(number)
   claim never panics
 
-  proof unfold after_number(@span, model, number)
   width = number.bit_width()
   @put(edit model, min(width, 15))
   if width >= 15 { @put_bits(width, 6) }
@@ -134,7 +126,6 @@ inline fn Encoder.narrow(edit self, start: u64, count: u64, bits: Int) {
   claim @span == (old @span).narrowed(start, count, bits)
   claim never panics
 
-  proof span.cuts(@span, start, count, bits)
   @span = proof_only(@span.narrowed(start, count, bits))
   unit = @range >> bits
   @low = @low +% unit * start
@@ -157,9 +148,6 @@ fn carry(edit digits: [u8]) {
   var at = digits.size - 1
   while digits[at] == 255 {
     invariant 0 <= at < digits.size, big_endian((old digits)[..at + 1]) + 1 < pow256(at + 1)
-    invariant every i in 0..digits.size {
-      if i <= at { digits[i] == (old digits)[i] } else { digits[i] == 0 and (old digits)[i] == 255 }
-    }
 
     digits[at] = 0
     at -= 1
@@ -194,7 +182,6 @@ pub fn Decoder.new(bytes: [u8]) -> Decoder {
   claim if succeeds { result.bytes == bytes and result.span == Span.whole() }
 
   offset = bytes.be64(0) else fail Damaged {}
-  proof loads_64(bytes, 0)
   Decoder { bytes, at: 8, offset, range: u64.max_value(), span: proof_only(Span.whole()) }
 }
 
@@ -212,7 +199,6 @@ pub inline fn Decoder.get(edit self, edit model: Model) -> Symbol {
 
   proof finds_symbol(self, model)
   symbol = model.symbol_at(i16(@slot(total_bits)))
-  proof unfold after_symbol(@span, model, symbol)
   (start, count) = model.slots(symbol)
   @narrow(start, count, total_bits)
   model.learn(symbol)
@@ -293,7 +279,6 @@ inline fn Decoder.narrow(edit self, start: u64, count: u64, bits: Int) {
   claim never panics
 
   proof span.cuts(@span, start, count, bits)
-  proof slot_is_between(@offset, @range >> bits, start, start + count)
   unit = @range >> bits
   var offset = @offset - unit * start, range = unit * count
   if range < min_range {

@@ -80,8 +80,10 @@ fn round_span(
   }
 
   for i in from..to {
-    // A triangle that each move keeps is kept by them all, and no wind moves twice.
+    // A triangle that each move keeps is kept by them all.
     invariant keeps_centers(old winds, winds, start, width)
+
+    // No wind moves twice.
     invariant is_within(old winds, winds, max_error)
 
     round_one(edit winds, start, width, i, max_error)

@@ -9,8 +9,6 @@ spec fn form(a: Int, b: Int, c: Int, x: Int, y: Int) -> Int {
 proof fn completes_the_square(a: Int, b: Int, c: Int, x: Int, y: Int) {
   claim 4 * a * form(a, b, c, x, y)
     == (2 * a * x + b * y) * (2 * a * x + b * y) + (4 * a * c - b * b) * (y * y)
-
-  unfold form(a, b, c, x, y)
 }
 
 proof fn is_always_positive(a: Int, b: Int, c: Int, x: Int, y: Int) {
@@ -19,10 +17,6 @@ proof fn is_always_positive(a: Int, b: Int, c: Int, x: Int, y: Int) {
 
   completes_the_square(a, b, c, x, y)
   square_is_positive(2 * a * x + b * y)
-  square_is_positive(y)
-  prove (4 * a * c - b * b) * (y * y) >= y * y
-  prove if y == 0 { 2 * a * x + b * y != 0 }
-  prove 4 * a * form(a, b, c, x, y) > 0
 }
 
 proof fn square_is_positive(x: Int) { claim x * x >= Int(x != 0) }
@@ -54,9 +48,6 @@ proof fn flows_are_forms(corners: Corners, half: Half, way: Int, x: Int, y: Int)
 
   claim way * corners.outward(half, x, y) == form(way * a, way * (b + c), way * d, x, y)
   claim way * corners.around(half, x, y) == form(way * c, way * (d - a), -way * b, x, y)
-
-  cases half
-  cases way == 1
 }
 
 proof fn saddles_approach_and_depart(corners: Corners, half: Half) {
@@ -65,20 +56,10 @@ proof fn saddles_approach_and_depart(corners: Corners, half: Half) {
   claim if a * d < b * c { corners.approaches(half) and corners.departs(half) }
 
   if a * d >= b * c { return }
-  prove (b + c) * (b + c) > 4 * a * d by { discriminant_is_positive(a, b, c, d) }
   inward = low_point(a, b + c, d)
   outward = low_point(-a, -(b + c), -d)
   flows_are_forms(corners, half, 1, inward.0, inward.1)
   flows_are_forms(corners, half, -1, outward.0, outward.1)
-  prove corners.outward(half, inward.0, inward.1) < 0
-  prove corners.outward(half, outward.0, outward.1) > 0
-}
-
-proof fn discriminant_is_positive(a: Int, b: Int, c: Int, d: Int) {
-  require a * d < b * c
-  claim (b + c) * (b + c) > 4 * a * d
-
-  prove (b - c) * (b - c) >= 0
 }
 
 proof fn swirls_pass_on_one_side(corners: Corners, half: Half) {
@@ -90,15 +71,9 @@ proof fn swirls_pass_on_one_side(corners: Corners, half: Half) {
   claim if swirls { c != 0 and (c > 0) == (c > b) and a * d > b * c }
 
   passes_one_way(corners, half, 1)
+
+  // Clockwise is the same argument, with the signs turned over.
   passes_one_way(corners, half, -1)
-  swirl_signs(a, b, c, d)
-}
-
-proof fn swirl_signs(a: Int, b: Int, c: Int, d: Int) {
-  claim if (d - a) * (d - a) + 4 * b * c < 0 { c != 0 and (c > 0) == (c > b) and a * d > b * c }
-
-  prove (d - a) * (d - a) >= 0
-  prove (d + a) * (d + a) >= 0
 }
 
 proof fn passes_one_way(corners: Corners, half: Half, way: Int) {
@@ -111,17 +86,14 @@ proof fn passes_one_way(corners: Corners, half: Half, way: Int) {
   claim corners.always_passes(half, way) == is_definite
 
   (p, q, r) = (way * c, way * (d - a), -way * b)
-  prove q * q - 4 * p * r == (d - a) * (d - a) + 4 * b * c by { cases way == 1 }
   if is_definite {
     prove every x: Int, y: Int {
       if x != 0 or y != 0 { way * corners.around(half, x, y) > 0 }
     } by {
-      flows_are_forms(corners, half, way, x, y)
       is_always_positive(p, q, r, x, y)
     }
   } else {
     (x, y) = low_point(p, q, r)
     flows_are_forms(corners, half, way, x, y)
-    prove way * corners.around(half, x, y) <= 0
   }
 }

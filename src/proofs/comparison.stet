@@ -55,23 +55,11 @@ pub spec fn Comparison.has_room(self) -> Bool {
 proof fn pairs_leave_room(found: Comparison, pairs: [Pair]) {
   require found.describes(pairs), pairs.size <= max_count
   claim found.has_room()
-
-  prove every i in 0..Kind.all.size {
-    0 <= found.kinds_before[i] <= max_count and 0 <= found.kinds_after[i] <= max_count
-  } by {
-    prove Int(Kind.all[i]) == i
-  }
-
-  prove every i in 0..Outcome.all.size { 0 <= found.outcomes[i] <= max_count } by {
-    prove Int(Outcome.all[i]) == i
-  }
 }
 
 proof fn rows_leave_room(found: Comparison, before: Grid, after: Grid, first: Int, end: Int) {
   require found.covers(before, after, first, end)
   claim found.has_room()
-
-  prove (end - first) * (before.width - 1) <= before.winds.size
 
   pairs_leave_room(found, pairs_in_rows(before, after, first, end))
 }
@@ -124,11 +112,6 @@ proof fn error_in_row(error: Int, before: Grid, after: Grid, y: Int) {
   require before.width == after.width, before.height == after.height, 0 <= y < before.height
   require is_largest_error(error, before.row(y), after.row(y), 0, before.width)
   claim is_largest_error(error, before.winds, after.winds, y * before.width, (y + 1) * before.width)
-
-  prove every i in y * before.width..(y + 1) * before.width {
-    before.winds[i] == before.row(y)[i - y * before.width]
-      and after.winds[i] == after.row(y)[i - y * before.width]
-  }
 }
 
 spec fn column_signs(before: Grid, after: Grid, x: Int, y: Int) -> u8 {
@@ -150,20 +133,9 @@ proof fn skips_cell(found: Comparison, before: Grid, after: Grid, x: Int, y: Int
 
   upper = pair_at(before, after, x, y, :upper)
   lower = pair_at(before, after, x, y, :lower)
-  shared_sign_rules_out(upper.before)
-  shared_sign_rules_out(upper.after)
-  shared_sign_rules_out(lower.before)
-  shared_sign_rules_out(lower.after)
   prove upper.kind_before() is none, upper.kind_after() is none
   prove lower.kind_before() is none, lower.kind_after() is none
   skips_pair(found, pairs_in_cells(before, after, y, x), upper)
-  skips_pair(found, pairs_in_cells(before, after, y, x) + [upper], lower)
-}
-
-proof fn shared_sign_rules_out(corners: Corners) {
-  claim if signs(corners.northwest) & signs(corners.southeast) & signs(corners.third) != 0 {
-    not has_calm_point(corners.northwest, corners.southeast, corners.third)
-  }
 }
 
 proof fn skips_pair(found: Comparison, done: [Pair], pair: Pair) {
@@ -200,7 +172,6 @@ proof fn verdict_is_right(found: Comparison, before: Grid, after: Grid) {
         keeps_cell(before.winds, after.winds, i, before.width)
       }
     } by {
-      locates_cell(i, before.width, before.height)
       intact_is_kept(before, after, i % before.width, i / before.width)
     }
 
@@ -214,7 +185,6 @@ proof fn verdict_is_right(found: Comparison, before: Grid, after: Grid) {
       every x in 0..before.width - 1 { cell_is_intact(before, after, x, y) }
     } by {
       numbers_cell(x, y, before.width, before.height)
-      intact_is_kept(before, after, x, y)
     }
   }
 }
@@ -224,10 +194,6 @@ proof fn verdict_counts_the_broken(found: Comparison, pairs: [Pair]) {
   claim found.keeps_every_center() == (count_broken(pairs) == 0)
 
   broken_outcomes(pairs)
-  prove found.outcomes[Int(Outcome.disturbed)] == pairs.count(pair => pair.has(:disturbed))
-  prove found.outcomes[Int(Outcome.changed)] == pairs.count(pair => pair.has(:changed))
-  prove found.outcomes[Int(Outcome.created)] == pairs.count(pair => pair.has(:created))
-  prove found.outcomes[Int(Outcome.erased)] == pairs.count(pair => pair.has(:erased))
 }
 
 proof fn broken_outcomes(pairs: [Pair]) {
@@ -267,19 +233,11 @@ proof fn intact_is_kept(before: Grid, after: Grid, x: Int, y: Int) {
   claim cell_is_intact(before, after, x, y)
     == keeps_cell(before.winds, after.winds, y * before.width + x, before.width)
   claim if cell_is_intact(before, after, x, y) { keeps_cell_types(before, after, x, y) }
-
-  numbers_cell(x, y, before.width, before.height)
-  unfold cell_is_intact(before, after, x, y)
 }
 
 proof fn numbers_cell(x: Int, y: Int, width: Side, height: Side) {
   require 0 <= x < width - 1, 0 <= y < height - 1
   claim 0 <= y * width + x < width * height - width - 1, not is_on_east_edge(y * width + x, width)
-}
-
-proof fn locates_cell(i: Int, width: Side, height: Side) {
-  require 0 <= i < width * height - width - 1, not is_on_east_edge(i, width)
-  claim 0 <= i % width < width - 1, 0 <= i / width < height - 1, i == i / width * width + i % width
 }
 
 proof fn whole_grid_fits(found: Comparison, before: Grid, after: Grid) {

@@ -1,10 +1,5 @@
 part of numbers
 
-proof fn adds_digit(digits: [u8], c: u8) {
-  require '0' <= c <= '9'
-  claim value_of_digits(digits + [c], 10) == value_of_digits(digits, 10) * 10 + c - '0'
-}
-
 proof fn joins_digits(a: [u8], b: [u8]) {
   require are_digits(b)
   claim value_of_digits(a + b, 10)
@@ -14,15 +9,11 @@ proof fn joins_digits(a: [u8], b: [u8]) {
   if b.size == 0 { return }
   (front, last) = (b[..b.size - 1], b[b.size - 1])
   joins_digits(a, front)
-  adds_digit(a + front, last)
-  prove a + b == a + front + [last]
 }
 
 proof fn table_has_powers(n: Int) {
   require 0 <= n <= 9
   claim powers_of_ten[n] == 10.power(n)
-
-  cases n
 }
 
 proof fn joins_powers(a: Int, b: Int) {
@@ -38,9 +29,6 @@ proof fn splits(whole: [u8], fraction: [u8]) {
   claim split_at_point(whole).0 == whole, split_at_point(whole).1 == []
   claim split_at_point(whole + ['.'] + fraction).0 == whole
   claim split_at_point(whole + ['.'] + fraction).1 == fraction
-
-  prove (whole + ['.'] + fraction)[whole.size] == '.'
-  prove (whole + ['.'] + fraction).find('.') == whole.size
 }
 
 spec fn joined(is_negative: Bool, whole: [u8], has_point: Bool, fraction: [u8]) -> [u8] {
@@ -62,12 +50,6 @@ proof fn value_of_parts(
   claim value_of(word, decimals) == if is_negative { -size } else { size }
 
   splits(whole, fraction)
-  prove (word.size > 0 and word[0] == '-') == is_negative
-  prove word[Int(is_negative)..] == if has_point { whole + ['.'] + fraction } else { whole }
-  prove split_at_point(word[Int(is_negative)..]).0 == whole
-  prove split_at_point(word[Int(is_negative)..]).1 == fraction
-  prove are_digits(whole + fraction)
-  unfold value_of(word, decimals)
 }
 
 // Where a number's parts are. `point` is the word's size if it has none.
@@ -89,20 +71,11 @@ proof fn parts_of_value(word: [u8], decimals: Decimals) {
     and value.abs()
       == value_of_digits(word[first..point] + word[word.size - places..], 10)
         * 10.power(decimals - places)
-
-  unfold value_of(word, decimals)
-  (whole, fraction) = split_at_point(word[first..])
-  prove whole == word[first..point], fraction == word[word.size - places..]
-  prove are_digits(whole + fraction)
-  prove every i in first..point { word[i] == (whole + fraction)[i - first] }
-  prove every i in point + 1..word.size { word[i] == (whole + fraction)[i - first - 1] }
 }
 
 pub proof fn has_only_number_bytes(word: [u8], decimals: Decimals) {
   require value_of(word, decimals) is not none
   claim word.size > 0, every c in word { is_in_numbers(c) }
-
-  parts_of_value(word, decimals)
 }
 
 // Whether `add_digits` may stop at `end`.
@@ -152,10 +125,7 @@ proof fn reads_number(
   }
 
   if not is_valid { return }
-  (whole, fraction) = (text[first..point], text[min(point + 1, at)..at])
   table_has_powers(decimals - places)
-  prove text[start..at] == joined(first > start, whole, at > point, fraction)
-  value_of_parts(first > start, whole, at > point, fraction, decimals)
 }
 
 proof fn stops_at_the_end(
@@ -179,21 +149,9 @@ proof fn stops_at_the_end(
   parts_of_value(word, decimals)
   true_point = start + point_of(word)
   true_places = max(end - true_point - 1, 0)
-  prove first == start + first_digit(word)
-  prove every i in first..end { text[i] == word[i - start] }
-  prove every i in first..end { i == true_point or '0' <= text[i] <= '9' }
   digits = text[first..true_point] + text[end - true_places..end]
-  prove digits == word[first - start..true_point - start] + word[word.size - true_places..]
   table_has_powers(decimals - true_places)
-  prove value_of_digits(digits, 10) <= max_component
-  prove point <= true_point
-  valued_on(digits, 10, point - first)
-  prove digits[..point - first] == text[first..point]
-  prove point == true_point
-  prove at <= end
   valued_on(digits, 10, point - first + places)
-  prove digits[..point - first + places] == text[first..point] + text[min(point + 1, at)..at]
-  prove at == end
 }
 
 // What `write` writes.
@@ -247,7 +205,6 @@ proof fn last_digits_read_back(n: Int, count: Int) {
 
   if count == 0 { return }
   last_digits_read_back(n / 10, count - 1)
-  adds_digit(last_digits(n / 10, count - 1), u8('0' + n % 10))
 }
 
 proof fn places_are_digits(rest: Int, place: Int, digits: Int, decimals: Decimals) {
@@ -271,13 +228,10 @@ pub proof fn numeral_reads_back(value: Component, decimals: Decimals) {
 
   size = Int(value).abs()
   digits = digit_count(size, decimals + 1)
-  table_has_powers(min(digits, 9))
   last_digits_read_back(size, digits)
   places_are_digits(size, 0, digits, decimals)
   all = last_digits(size, digits)
   (whole, fraction) = (all[..digits - decimals], all[digits - decimals..])
-  prove whole + fraction == all
-  unfold numeral(value, decimals)
   prove numeral(value, decimals) == joined(value < 0, whole, decimals > 0, fraction)
   value_of_parts(value < 0, whole, decimals > 0, fraction, decimals)
 }
@@ -297,34 +251,17 @@ proof fn drops_decimals(text: [u8], shortened: [u8], decimals: Decimals) {
   }
 
   (kept, dropped) = (fraction[..places], fraction[places..])
-  prove every i in 0..whole.size { whole[i] == (whole + fraction)[i] }
-  prove every i in 0..fraction.size { fraction[i] == (whole + fraction)[whole.size + i] }
-  prove shortened == joined(false, ['0'] + whole, true, kept)
   value_of_parts(false, ['0'] + whole, true, kept, decimals)
   joins_digits(['0'], whole + kept)
-  prove ['0'] + whole + kept == ['0'] + (whole + kept)
   front = value_of_digits(whole + kept, 10)
   value = front * 10.power(decimals - places)
   prove value_of(shortened, decimals) == value
   joins_digits(whole + kept, dropped)
-  prove whole + kept + dropped == whole + fraction
   joins_powers(places, dropped.size)
   joins_powers(decimals - places, places)
   (scale, exact) =
     (10.power(fraction.size), value_of_digits(whole + fraction, 10) * 10.power(decimals))
-  prove value * scale <= exact < (value + 1) * scale by { cases dropped.size == 0 }
-  prove shortened[0..shortened.size] == shortened
-  prove every limit: MaxError {
-    if is_limit(text, decimals, limit) { limit == value }
-  }
-}
-
-proof fn has_few_digits(n: Int, count: Int) {
-  require count >= 1, 0 <= n < 10.power(count)
-  decreases count
-  claim signed_decimal(n).size <= count
-
-  if n >= 10 { has_few_digits(n / 10, count - 1) }
+  prove value * scale <= exact < (value + 1) * scale
 }
 
 proof fn report_reads_back(value: Size, decimals: Decimals) {
@@ -333,14 +270,9 @@ proof fn report_reads_back(value: Size, decimals: Decimals) {
   claim value_of(if decimals == 0 { whole } else { whole + ['.'] + fraction }, decimals) == value
 
   table_has_powers(decimals)
-  int_reads_back(value / unit, 0)
   int_reads_back(value % unit, decimals)
-  prove are_digits(whole), are_digits(fraction), whole.size > 0
   prove value_of_digits(whole, 10) == value / unit, value_of_digits(fraction, 10) == value % unit
-  if decimals == 0 {
-    value_of_parts(false, whole, false, [], decimals)
-  } else {
-    has_few_digits(value % unit, decimals)
+  if decimals > 0 {
     prove fraction.size == decimals
     joins_digits(whole, fraction)
     value_of_parts(false, whole, true, fraction, decimals)

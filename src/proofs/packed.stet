@@ -67,7 +67,4 @@ proof fn band_has_whole_rows(header: Header, i: Int) {
   size = header.band_start(1)
   claim start == i * size, end == min((i + 1) * size, header.width * header.height)
   claim start < end, (end - start) % header.width == 0
-
-  rows = min((i + 1) * header.band_rows, header.height) - i * header.band_rows
-  prove rows > 0, end - start == rows * header.width
 }

@@ -115,11 +115,6 @@ proof fn rank_comes_apart(rank: Natural, shift: Shift) {
   claim rank >> shift <= max_rank >> shift by bits
 }
 
-proof fn high_bits_fit(high: Natural, shift: Shift) {
-  require high <= escape + (max_rank >> shift)
-  claim 0 <= high << shift < 1 << 40 by { cases shift }
-}
-
 proof fn finds_value(before: Coders, guess: Guess, bytes: [u8]) {
   require bytes.size <= Size.max_items()
   claim every put: Component {
@@ -132,7 +127,6 @@ proof fn finds_value(before: Coders, guess: Guess, bytes: [u8]) {
         and ((high << guess.shift) | range_coder.bits_between(rank, 0, guess.shift)) == rank
     }
   } by {
-    unfold before.after(guess, put)
     rank_comes_apart(guess.rank_of(put), guess.shift)
   }
 }

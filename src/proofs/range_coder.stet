@@ -27,8 +27,6 @@ pub spec fn Model.after_number(self, number: Natural) -> Model {
 proof fn move_keeps_order(a: i16, b: i16, k: Symbol, symbol: Symbol, rate: Rate) {
   require 0 <= a < b, k >= 1
   claim moved(a, k - 1, symbol, rate) < moved(b, k, symbol, rate)
-
-  cases rate
 }
 
 proof fn moves_keep_order(model: Model, symbol: Symbol, starts: [i16; 16]) {
@@ -36,7 +34,6 @@ proof fn moves_keep_order(model: Model, symbol: Symbol, starts: [i16; 16]) {
   claim are_in_order(starts)
 
   prove every k in 1..16 { starts[k - 1] < starts[k] } by {
-    prove model.count(k - 1) > 0
     move_keeps_order(model.starts[k - 1], model.starts[k], k, symbol, model.rate())
   }
 }
@@ -100,20 +97,13 @@ proof fn carries(before: [u8], after: [u8], at: Int) {
   claim big_endian(after) == big_endian(before) + 1
 
   last = before.size - 1
-  if at < last {
-    carries(before[..last], after[..last], at)
-  } else {
-    prove after[..last] == before[..last]
-  }
+  if at < last { carries(before[..last], after[..last], at) }
 }
 
 proof fn reads_word(bytes: [u8], at: Int) {
   require 0 <= at, at + 4 <= bytes.size
   claim bytes.be32(at) is some(word)
     and big_endian(bytes[..at + 4]) == big_endian(bytes[..at]) * (1 << 32) + word
-
-  span.one_more_word(bytes, at)
-  loads_32(bytes, at)
 }
 
 // The slot that the message is in, which is past the last one if it's damaged.
@@ -133,16 +123,8 @@ proof fn finds_slot(decoder: Decoder, start: Int, count: Int, bits: Int) {
     decoder.span.narrowed(start, count, bits).contains(decoder.bytes)
   claim start <= decoder.slot_number(bits) < start + count
 
-  span.cuts(decoder.span, start, count, bits)
   span.is_in_cut(decoder.span, start, count, bits, decoder.bytes)
   slot_is_between(decoder.offset, decoder.range >> bits, start, start + count)
-}
-
-proof fn starts_rise(model: Model, a: Symbol, b: Symbol) {
-  decreases b
-  claim if a < b { model.starts[a] + model.count(a) <= model.starts[b] }
-
-  if a + 1 < b { starts_rise(model, a, b - 1) }
 }
 
 proof fn finds_symbol(decoder: Decoder, model: Model) {
@@ -155,14 +137,11 @@ proof fn finds_symbol(decoder: Decoder, model: Model) {
         and model.starts[put] <= slot < model.starts[put] + model.count(put)
     }
   } by {
-    unfold after_symbol(decoder.span, model, put)
     finds_slot(decoder, model.starts[put], model.count(put), total_bits)
   }
 
   claim every a: Symbol, b: Symbol {
     if a < b { model.starts[a] + model.count(a) <= model.starts[b] }
-  } by {
-    starts_rise(model, a, b)
   }
 }
 
@@ -214,7 +193,6 @@ proof fn piece_fits(
   claim 0 <= slot << left < 1 << count, 0 <= (value | (slot << left)) < 1 << count
 
   prove slot << left < 1 << (left + piece)
-  prove 1 << (left + piece) <= 1 << count
 
   or_fits(value, slot << left, count)
 }

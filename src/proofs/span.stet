@@ -6,10 +6,6 @@ proof fn cut_fits(range: Int, start: Int, count: Int, bits: Int) {
   unit = range >> bits
   claim unit >= 1 << 16, unit * start >= 0, unit * count >= 1 << 16
   claim unit * start + unit * count <= range, 32_768 * (unit * count) <= 32_753 * range
-
-  prove unit * (1 << bits) <= range and unit >= 1 << 16 and 2 * unit <= range by { cases bits }
-  prove unit * (start + count) <= unit * (1 << bits)
-  prove if count > 1 { unit * count <= unit * 32_753 }
 }
 
 // All that the coders need to know about a cut.
@@ -25,9 +21,6 @@ pub proof fn cuts(span: Span, start: Int, count: Int, bits: Int) {
   } else {
     next.size == span.size + 4 and next.low == low * (1 << 32) and next.range == range * (1 << 32)
   }
-
-  cut_fits(span.range, start, count, bits)
-  unfold span.narrowed(start, count, bits)
 }
 
 pub proof fn is_in_cut(span: Span, start: Int, count: Int, bits: Int, message: [u8]) {
@@ -39,9 +32,6 @@ pub proof fn is_in_cut(span: Span, start: Int, count: Int, bits: Int, message: [
     <= big_endian(message[..span.size + 8]) - span.low
     < unit * start + unit * count
 
-  cuts(span, start, count, bits)
-  unfold span.narrowed(start, count, bits).contains(message)
-  unfold span.contains(message)
   if unit * count < min_range { one_more_word(message, span.size + 8) }
 }
 
@@ -50,13 +40,6 @@ pub proof fn narrows(span: Span, start: Int, count: Int, bits: Int) {
 
   next = span.narrowed(start, count, bits)
   claim next.is_inside(span), next.cuts == span.cuts + 1
-
-  cuts(span, start, count, bits)
-  prove every message: List<u8> {
-    if next.contains(message) { span.contains(message) }
-  } by {
-    is_in_cut(span, start, count, bits, message)
-  }
 }
 
 pub proof fn one_more_word(bytes: [u8], at: Int) {
@@ -64,9 +47,6 @@ pub proof fn one_more_word(bytes: [u8], at: Int) {
 
   word = big_endian(bytes[at..at + 4])
   claim big_endian(bytes[..at + 4]) == big_endian(bytes[..at]) * (1 << 32) + word, word < 1 << 32
-
-  big_endian_join(bytes[..at], bytes[at..at + 4])
-  prove bytes[..at + 4] == bytes[..at] + bytes[at..at + 4]
 }
 
 // The widest that a range can be after some cuts, if it hasn't been widened.
@@ -89,6 +69,7 @@ proof fn stays_narrow_enough(range: Int, next: Int, cuts: Int) {
     is_narrow_enough(next * (1 << 32), cuts + 1 - 4 * max_symbols_per_byte)
   }
 
+  // Each 1,600 cuts halve the range, so it has to be widened before 32 times as many.
   halves_repeatedly(32)
 }
 

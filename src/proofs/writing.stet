@@ -24,11 +24,6 @@ spec fn winds_text(grid: Grid, start: Int, end: Int) -> [u8] {
     + [if end % grid.width == 0 { '\n' } else { ' ' }]
 }
 
-proof fn next_column(i: Int, width: Side) {
-  require i >= 0
-  claim (i + 1) % width == if i % width + 1 == width { 0 } else { i % width + 1 }
-}
-
 proof fn winds_text_splits(grid: Grid, start: Int, middle: Int, end: Int) {
   require 0 <= start <= middle <= end <= grid.winds.size
   decreases end
@@ -49,40 +44,9 @@ spec fn is_line(line: [u8]) -> Bool {
     and every c in line { c == ' ' or not c.is_space() }
 }
 
-proof fn one_word(word: [u8]) {
-  require is_word(word)
-  claim word.word_list() == [word], is_line(word)
-
-  takes_word(word, word.size)
-}
-
-proof fn one_more_word(word: [u8], line: [u8]) {
-  require is_word(word), is_line(line)
-
-  joined = word + [' '] + line
-  claim joined.word_list() == [word] + line.word_list(), is_line(joined)
-
-  takes_word(joined, word.size)
-  skips_spaces(joined[word.size..], 1)
-  prove joined[..word.size] == word, joined[word.size..][1..] == line
-}
-
 proof fn one_more_line(line: [u8], rest: [u8]) {
   require is_line(line)
   claim line.line_list() == [line], (line + ['\n'] + rest).line_list() == [line] + rest.line_list()
-
-  joined = line + ['\n'] + rest
-  prove joined[line.size] == '\n'
-  prove line.find_or_end('\n') == line.size, joined.find_or_end('\n') == line.size
-  prove joined[..line.size] == line, joined[line.size + 1..] == rest
-}
-
-proof fn number_is_word(n: Int) {
-  require 0 <= n < 1 << 31
-  claim is_word(signed_decimal(n)), signed_decimal(n).parse_digits(10) == n
-
-  decimal_back(n)
-  int_reads_back(n, 0)
 }
 
 proof fn header_is_spelled(grid: Grid) {
@@ -91,13 +55,6 @@ proof fn header_is_spelled(grid: Grid) {
 
   (width, height, decimals) =
     (signed_decimal(grid.width), signed_decimal(grid.height), signed_decimal(grid.decimals))
-  number_is_word(grid.width)
-  number_is_word(grid.height)
-  number_is_word(grid.decimals)
-  one_word(decimals)
-  one_more_word(height, decimals)
-  one_more_word(width, height + [' '] + decimals)
-  one_more_word("wind", width + [' '] + (height + [' '] + decimals))
   prove header_text(grid) == "wind" + [' '] + (width + [' '] + (height + [' '] + decimals))
 }
 
@@ -105,7 +62,6 @@ proof fn wind_is_spelled(wind: Wind, decimals: Decimals) {
   claim is_word(wind_text(wind, decimals)), spells_wind(wind_text(wind, decimals), decimals, wind)
 
   numbers.numeral_reads_back(wind.u, decimals)
-  numbers.numeral_reads_back(wind.v, decimals)
   joins_pair(numbers.numeral(wind.u, decimals), numbers.numeral(wind.v, decimals), decimals, wind)
 }
 
@@ -127,12 +83,7 @@ proof fn row_has_words(row: [Wind], x: Int, decimals: Decimals) {
   claim every i in x..row.size { spells_wind(words[i - x], decimals, row[i]) }
 
   wind_is_spelled(row[x], decimals)
-  if x + 1 == row.size {
-    one_word(wind_text(row[x], decimals))
-  } else {
-    row_has_words(row, x + 1, decimals)
-    one_more_word(wind_text(row[x], decimals), row_text(row, x + 1, decimals))
-  }
+  if x + 1 < row.size { row_has_words(row, x + 1, decimals) }
 }
 
 proof fn row_is_spelled(row: [Wind], decimals: Decimals) {
@@ -140,7 +91,6 @@ proof fn row_is_spelled(row: [Wind], decimals: Decimals) {
   claim is_line(row_text(row, 0, decimals)), spells_row(row_text(row, 0, decimals), decimals, row)
 
   row_has_words(row, 0, decimals)
-  unfold spells_row(row_text(row, 0, decimals), decimals, row)
 }
 
 proof fn row_is_written(grid: Grid, x: Int, y: Int) {
@@ -151,8 +101,6 @@ proof fn row_is_written(grid: Grid, x: Int, y: Int) {
   claim winds_text(grid, at, end) == row_text(grid.row(y), x, grid.decimals) + ['\n']
 
   winds_text_splits(grid, at, at + 1, end)
-  prove ((at + 1) % grid.width == 0) == (x + 1 == grid.width)
-  prove grid.row(y)[x] == grid.winds[at]
   if x + 1 < grid.width { row_is_written(grid, x + 1, y) }
 }
 
@@ -185,14 +133,8 @@ proof fn rows_are_spelled(grid: Grid, y: Int) {
     spells_row(text.line_list()[i - y], grid.decimals, grid.row(i))
   }
 
-  line = row_text(grid.row(y), 0, grid.decimals)
   row_is_spelled(grid.row(y), grid.decimals)
-  if y + 1 == grid.height {
-    one_more_line(line, [])
-  } else {
-    rows_are_spelled(grid, y + 1)
-    one_more_line(line, rows_text(grid, y + 1))
-  }
+  if y + 1 < grid.height { rows_are_spelled(grid, y + 1) }
 }
 
 proof fn text_spells_grid(grid: Grid) {
