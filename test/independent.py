@@ -157,13 +157,11 @@ def check(name, width, height, wind_at, limits):
 def check_spoiled(width, height, wind_at):
     write_grid("grid", width, height, wind_at)
     before = read_grid("grid")
-    write_grid(
-        "spoiled",
-        width,
-        height,
-        lambda x, y: wind_at(x, y) if (x + 2 * y) % 5 == 0 else tuple(n / 100 for n in before[y][x]),
-    )
 
+    def spoiled_at(x, y):
+        return wind_at(x, y) if (x + 2 * y) % 5 == 0 else tuple(n / 100 for n in before[y][x])
+
+    write_grid("spoiled", width, height, spoiled_at)
     result = subprocess.run([PROGRAM, "compare", "grid", "spoiled"], capture_output=True, text=True)
     assert result.returncode == 1
     after = read_grid("spoiled")
