@@ -11,6 +11,10 @@
 - **What's an undecidable borderline case?** It's taken to be a triangle with a cross product of 0, in
   which no other sign test rules a calm point out. A steady wind's cross products are 0 too, but it's
   plainly never calm, so it's rounded as usual.
+- **Is a forged file a damaged one?** It's taken not to be, since a checksum can't tell it from a real
+  one. SPEC.md gives no largest grid, and a packed file may claim 6,400 winds a byte. So a forged file
+  of 4 MB can ask for more memory than there is, and `unpack` then exits with 102. A limit on a grid's
+  size would turn that into a refusal.
 
 ## Rules that must always hold
 1. Packing never invents a calm point and never erases one: exactly the same triangles have one.

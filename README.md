@@ -43,21 +43,39 @@ src/packed.stet describes the format.
 
 ## How sure it is
 
-**Proved,** for every grid and limit, whenever rounding returns:
-- The sign tests find a calm point in a triangle exactly when some weighted average of its three winds
-  is zero.
-- After rounding, exactly the same triangles have calm points, and the winds at their corners haven't
-  changed at all. So no center moves or changes its type, and borderline ones are exact.
-- Rounding moves no component further than the limit.
+The proofs are about every input, on a machine that has enough memory. src/promises.stet has their
+main terms, and `stet prove --list-claims` lists them. From nothing, they take about three minutes.
 
-**Checked on every run:** `pack` decodes the bytes that it's about to save, and compares them with the
-original. If a center or the error limit were broken, it would stop and save nothing. The
-comparison that it prints is of those decoded bytes. `unpack` tests a CRC-32 before it decodes anything.
+**Proved:**
+- The bytes that `pack` saves unpack to a grid with the input's size and decimals, in which exactly the
+  same triangles have calm points, and the winds at their corners haven't changed at all. So no center
+  moves or changes its type, and borderline ones are exact. No component is further off than the limit
+  that you typed.
+- A triangle has a calm point exactly when some weighted average of its three winds is zero.
+- It's called a saddle exactly when the wind turns against a walk around the triangle, and flow then
+  both approaches it and departs. It's a swirl exactly when the wind passes it on one side everywhere,
+  and that side gives its direction. Inflow or outflow follows the air that crosses the triangle's sides.
+- A text is accepted exactly when it spells a grid, and is read as that grid. The limit is read
+  exactly, and rounded down to the grid's last decimal.
+- Decoding undoes encoding, for any grid. The pieces of text that `unpack` makes spell the decoded grid.
+- A comparison's counts, its list of triangles and its largest error are right, though it skips most
+  cells. `pack` compares the input with what the saved bytes unpack to. If `compare` prints its
+  comparison, it exits with 0 exactly when every center was kept exactly and none was created.
+- No command panics, whatever its input, even a forged file with a good checksum. Packing, decoding and
+  comparing always end. A file with a bad checksum is never decoded.
+
+**Checked on every run as well:** `pack` decodes the bytes that it's about to save, and compares them
+with the original. It's proved that this check passes, so it only stops a fault of the machine or the
+compiler.
 
 **Only tested:**
-- Reading and writing the text and the limit, that the packed field holds the rounded winds exactly, and
-  that the bytes which were checked are the ones that reach the file.
-- The comparison itself, and the names and places that it gives. test/independent.py checks those and
-  the whole round trip with geometry of its own.
-- That damaged and forged files cause no crash, and that an output file is whole or isn't there.
+- Turning a comparison into the report's lines, including its words, its places and its "(borderline)"
+  marks. test/independent.py checks those and the whole round trip with geometry of its own.
+- Reading the command line and the files, that `unpack`'s pieces and `pack`'s bytes reach the output,
+  and that an output file is whole or isn't there, and never replaces the input.
+- That the checksum notices damage, and the words and line numbers of a refusal.
+- That files from the first version still decode. The proofs only tie the encoder to the decoder.
 - That rounding is as coarse as it should be, and so that files are small.
+
+**Neither:** a forged file can give a wrong grid, or claim one that's too large for memory. In that
+case `unpack` exits with 102, as any command does if memory runs out.
