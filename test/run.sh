@@ -27,5 +27,9 @@ expect_text out 'saddle at 0.750,0.250 -> nothing'
 expect_exit 2 "$PROGRAM" compare saddle missing
 expect_text err 'no such file or folder'
 
+# The comparison goes to standard output, so the packed field can't.
+expect_exit 2 "$PROGRAM" pack saddle /dev/stdout -e 1
+expect_text err '/dev/stdout: the comparison would be printed into this file'
+
 expect_exit 0 "$PROGRAM" --help
 expect_text out usage
