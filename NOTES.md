@@ -36,5 +36,5 @@
 - A grid's last line has to end with a newline, so that a file that was cut short is noticed.
 - `compare` needs two grids with the same width, height and decimals.
 - An output replaces a file that's there, but never the command's own input.
-- `pack` prints its comparison on standard output after it has saved, so the packed field needs a file
-  of its own.
+- `pack` prints its comparison on standard output after it has saved. `pack` and `compare` are refused
+  if standard output is one of their own files, unless that's a terminal or /dev/null.

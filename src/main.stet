@@ -77,6 +77,8 @@ fn pack(from: Path, to: Path, limit: Str) {
   claim never uses files except [files.read, io.save]
 
   refuse_overwriting(from, to)
+  refuse_printing_into(from)
+  refuse_printing_into(to)
   original = read_grid(from)
   max_error = numbers.read_limit(limit, original.decimals) catch problem {
     reason = if problem is :not_a_number {
@@ -117,6 +119,14 @@ fn refuse_overwriting(from: Path, to: Path) {
   }
 }
 
+// A comparison would spoil a grid or a packed field, but a terminal or /dev/null keeps nothing.
+fn refuse_printing_into(path: Path) {
+  stdout = io.stat("/dev/stdout") else return
+  if stdout.kind is not :char_device and io.is_same_file(path, "/dev/stdout") {
+    fail Refused { message: "{path}: the comparison would be printed into this file" }
+  }
+}
+
 fn compare(before_path: Path, after_path: Path) -> u8 {
   claim if succeeds {
     any read_grid(a) returned first {
@@ -128,6 +138,8 @@ fn compare(before_path: Path, after_path: Path) -> u8 {
     }
   }
 
+  refuse_printing_into(before_path)
+  refuse_printing_into(after_path)
   before = read_grid(before_path)
   after = read_grid(after_path)
   if not after.has_shape_of(before) {
