@@ -138,6 +138,16 @@ fn compare(before_path: Path, after_path: Path) -> u8 {
     }
   }
 
+  // The report compares the two files in order, and their winds are counted in the same unit.
+  claim before report.write(found, first, second, _) {
+    read_grid(before_path) returned first
+      and read_grid(after_path) returned second
+      and first.decimals == second.decimals
+      and found == comparison.compare(first, second)
+  }
+
+  claim if succeeds { report.write returned _ }
+
   refuse_printing_into(before_path)
   refuse_printing_into(after_path)
   before = read_grid(before_path)

@@ -77,6 +77,15 @@ test "compare refuses grids that it can't read or match" with scenarios {
   })
 }
 
+test "compare refuses grids that differ only in width, height or decimals" with scenarios {
+  other = each("wind 1 2 0\n0,0\n0,0\n", "wind 2 1 0\n0,0 0,0\n", "wind 2 2 1\n0,0 0,0\n0,0 0,0\n")
+  with_tool(() => {
+    write_file("other", other)
+    expect run_command("compare calm other")
+      == refusal("the grids need the same width, height and decimals")
+  })
+}
+
 test "pack reports the centers, and unpack gives the winds that it compared" with scenarios {
   comparison = """
     cell 0,1 upper: counterclockwise inflow at 0.509,1.138 -> counterclockwise inflow at 0.509,1.138
