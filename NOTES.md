@@ -5,9 +5,17 @@
   grid is text with a fixed number of decimals. The rules below are about the numbers in that text,
   and not about any floats that they were printed from.
 - **Do the team's grids have gaps?** There's no "missing" value. `nan` is refused, and a fill value
-  such as -9999 is taken for a wind.
-- **Which way do the rows run?** They're taken to run from north to south, in square cells. With
-  another layout every center is still kept, but the report may give it the wrong name.
+  such as -9999 is taken for a wind. So the report lists false centers along a gap's edge, and the fill
+  value is rounded like any other, after which a test for exactly -9999 misses it.
+- **Which way do the rows run?** They're taken to run from north to south, in square cells. If they
+  run from south to north, the report calls a storm a saddle, and a saddle something else.
+- **Does the team's tracker use the same triangles?** Centers are only kept for cells that are cut from
+  the first row's first corner to the opposite one. Cut the other way, a smooth test field with 69
+  centers gained 15 and lost 6 at a limit of 0.25. Keeping both cuts would take larger files.
+- **Should a looser limit ever give a larger file than a limit of 0?** It can today, where most winds
+  are lighter than the limit or next to a center. Pure noise took 45% more at 0.01, and a steady breeze
+  of 0.15 took 70 times as much at 0.5. `pack` could code the grid both ways and keep the smaller,
+  which would take longer on every run.
 - **What's an undecidable borderline case?** It's taken to be a triangle with a cross product of 0, in
   which no other sign test rules a calm point out. A steady wind's cross products are 0 too, but it's
   plainly never calm, so it's rounded as usual.
@@ -38,3 +46,6 @@
 - An output replaces a file that's there, but never the command's own input.
 - `pack` prints its comparison on standard output after it has saved. `pack` and `compare` are refused
   if standard output is one of their own files, unless that's a terminal or /dev/null.
+- Any input may be a pipe, and so may `unpack`'s output, but not `pack`'s. An output that's named in
+  /dev, such as /dev/fd/3, is written directly, so a failure can leave a part of it.
+- A grid with one row or one column has no triangles, so only the error limit holds for it.

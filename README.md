@@ -1,9 +1,10 @@
 # stormpack
 
 Compresses a grid of wind arrows without creating, erasing or changing the calm points around which
-the flow turns. Each cell is cut into two triangles. Exact integer sign tests say how far each wind
-may move, and it's rounded within that and your error limit, predicted from its neighbors, and range
-coded. The corners of every triangle that has a calm point are stored exactly.
+the flow turns. Each cell is cut into two triangles, from its northwest corner to its southeast one.
+Exact integer sign tests say how far each wind may move, and it's rounded within that and your error
+limit, predicted from its neighbors, and range coded. The corners of every triangle that has a calm
+point are stored exactly. A tracker that cuts the cells another way may see centers come and go.
 
 ## Running it
 
@@ -38,7 +39,8 @@ Every command exits with 2 for a bad option or input, or an output that it can't
 
 A made-up turbulent field of 5,424 by 5,424 winds, with two decimals, took 1.0 bits a component at a
 limit of 0.25, and 5.7 at a limit of 0. On four cores it packed in about 2 s and 550 MB, and unpacked
-in about 1 s. Files stop shrinking, and then grow, as the limit nears the speed of the wind itself.
+in about 1 s. Files stop shrinking, and then grow, as the limit nears the speed of the wind itself. If
+the wind is very light, or centers are everywhere, a limit of 0 can give the smallest file.
 src/packed.stet describes the format.
 
 ## How sure it is
@@ -59,10 +61,10 @@ main terms, and `stet prove --list-claims` lists them. From nothing, they take a
   exactly, and rounded down to the grid's last decimal.
 - Decoding undoes encoding, for any grid. The pieces of text that `unpack` makes spell the decoded grid.
 - A comparison's counts, its list of triangles and its largest error are right, though it skips most
-  cells. `pack` compares the input with what the saved bytes unpack to. If `compare` prints its
-  comparison, it exits with 0 exactly when every center was kept exactly and none was created.
+  cells. `pack` compares the input with what the saved bytes unpack to, and `compare` its first file
+  with its second. Two grids pass exactly when every center was kept exactly and none was created.
 - No command panics, whatever its input, even a forged file with a good checksum. Packing, decoding and
-  comparing always end. A file with a bad checksum is never decoded.
+  comparing always end.
 
 **Checked on every run as well:** `pack` decodes the bytes that it's about to save, and compares them
 with the original. It's proved that this check passes, so it only stops a fault of the machine or the
@@ -71,9 +73,10 @@ compiler.
 **Only tested:**
 - Turning a comparison into the report's lines, including its words, its places and its "(borderline)"
   marks. test/independent.py checks those and the whole round trip with geometry of its own.
-- Reading the command line and the files, that `unpack`'s pieces and `pack`'s bytes reach the output,
-  and that an output file is whole or isn't there, and never replaces the input.
-- That the checksum notices damage, and the words and line numbers of a refusal.
+- Reading the command line and the files, that a command doesn't refuse good input, and its exit code.
+- That `unpack`'s pieces and `pack`'s bytes reach the output, with nothing added. That an output file is
+  whole or isn't there, and never lands in an input or in another output.
+- That a damaged file is refused, and the words and line numbers of a refusal.
 - That files from the first version still decode. The proofs only tie the encoder to the decoder.
 - That rounding is as coarse as it should be, and so that files are small.
 
