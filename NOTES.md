@@ -10,8 +10,8 @@
 - **Which way do the rows run?** They're taken to run from north to south, in square cells. If they
   run from south to north, the report calls a storm a saddle, and a saddle something else.
 - **Does the team's tracker use the same triangles?** Centers are only kept for cells that are cut from
-  the first row's first corner to the opposite one. Cut the other way, a smooth test field with 69
-  centers gained 15 and lost 6 at a limit of 0.25. Keeping both cuts would take larger files.
+  northwest to southeast. Cut the other way, a smooth test field with 69 centers gained 15 and lost 6
+  at a limit of 0.25. Keeping both cuts would take larger files.
 - **Should a looser limit ever give a larger file than a limit of 0?** It can today, where most winds
   are lighter than the limit or next to a center. Pure noise took 45% more at 0.01, and a steady breeze
   of 0.15 took 70 times as much at 0.5. `pack` could code the grid both ways and keep the smaller,
