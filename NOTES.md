@@ -1,28 +1,10 @@
 # Notes
 
 ## Open questions
-- **What does a grid look like?** SPEC.md names no format. Exact integer tests need exact input, so a
-  grid is text with a fixed number of decimals. The rules below are about the numbers in that text,
-  and not about any floats that they were printed from.
-- **Do the team's grids have gaps?** There's no "missing" value. `nan` is refused, and a fill value
-  such as -9999 is taken for a wind. So the report lists false centers along a gap's edge, and the fill
-  value is rounded like any other, after which a test for exactly -9999 misses it.
-- **Which way do the rows run?** They're taken to run from north to south, in square cells. If they
-  run from south to north, the report calls a storm a saddle, and a saddle something else.
-- **Does the team's tracker use the same triangles?** Centers are only kept for cells that are cut from
-  northwest to southeast. Cut the other way, a smooth test field with 69 centers gained 15 and lost 6
-  at a limit of 0.25. Keeping both cuts would take larger files.
-- **Should a looser limit ever give a larger file than a limit of 0?** It can today, where most winds
-  are lighter than the limit or next to a center. Pure noise took 45% more at 0.01, and a steady breeze
-  of 0.15 took 70 times as much at 0.5. `pack` could code the grid both ways and keep the smaller,
-  which would take longer on every run.
-- **What's an undecidable borderline case?** It's taken to be a triangle with a cross product of 0, in
-  which no other sign test rules a calm point out. A steady wind's cross products are 0 too, but it's
-  plainly never calm, so it's rounded as usual.
-- **Is a forged file a damaged one?** It's taken not to be, since a checksum can't tell it from a real
-  one. SPEC.md gives no largest grid, and a packed file may claim 6,400 winds a byte. So a forged file
-  of 4 MB can ask for more memory than there is, and `unpack` then exits with 102. A limit on a grid's
-  size would turn that into a refusal.
+- **How small can a field with gaps be?** Saying where a random 5% of the winds are missing takes at
+  least 0.29 bits a place, whatever the coder. So a field that packs to less than about a bit a wind
+  when it's whole can't stay within a quarter more. The ticket's figure is taken to be about fields
+  whose noise survives rounding.
 
 ## Rules that must always hold
 1. Packing never invents a calm point and never erases one: exactly the same triangles have one.
@@ -32,9 +14,35 @@
    back exactly.
 5. The comparison tells the truth about the file that was written.
 6. A damaged file is refused. It never gives me wrong winds, or a crash.
+7. Every gap comes back as a gap, and every wind as a wind.
+8. Packing never puts a center into a hole or takes one out. Where a hole hides one, the winds on its
+   rim come back exactly.
+9. The comparison tells the truth about holes too.
 
 ## Other rules
+- The rules are about the numbers in a grid's text, and not about any floats that they were printed from.
+- A missing wind is `nan,nan`. Each `nan` may be in any letter case and have a minus sign, and `unpack`
+  writes `nan,nan`. A wind with one component missing is refused with its line number. A grid may be
+  all gaps.
+- A triangle with a missing corner has no calm point, even if another corner is 0,0.
+- Missing winds that are joined by triangles' sides make one hole. Its rim is the side opposite the gap,
+  in each triangle whose only missing corner is in the hole. Its index is the count of counterclockwise
+  turns that the wind makes along the whole rim, islands included, with the hole on the left.
+- A hole is borderline if the wind is calm anywhere on its rim, ends included. It hides a center if it's
+  borderline or its index isn't 0, unless one of its missing winds is on the grid's edge.
+- After the cells, the comparison lists each hole that hides a center in either grid, in reading order
+  of their first missing winds, by the corners of the box around its missing winds.
+- A listed hole counts among the five outcomes and in the exit code, but not in the table. It's kept
+  exactly if no wind on its rim changed, and disturbed if one did but it reads the same.
+- If there are gaps, `missing winds: N` comes before the largest error, which ignores them. The packed
+  size's bits count every place.
+- `compare` refuses grids whose gaps differ, and names the first such place in reading order.
+- Winds beside a hole that hides nothing are still rounded. With noise of 0.3 and a limit of 0.5, a
+  field that lacks 5% of its winds at random packs at most a quarter larger than the whole field.
+- A grid of 5,424 by 5,424 takes seconds, even with one mazelike hole or a million small ones.
 - A cell is cut from its northwest corner to its southeast one. "Upper" is the northeast half.
+- An undecidable borderline case is a triangle with a cross product of 0, in which no other sign test
+  rules a calm point out. A steady wind is plainly never calm, so it's rounded as usual.
 - A calm point on an edge or a corner is marked "(borderline)", and counts in each triangle that touches it.
 - A "flat calm" is a triangle whose calm isn't a single center with a type, such as a line or a patch
   of zeros. Those that are kept are counted, but not listed.
@@ -49,3 +57,5 @@
 - Any input may be a pipe, and so may `unpack`'s output, but not `pack`'s. An output that's named in
   /dev, such as /dev/fd/3, is written directly, so a failure can leave a part of it.
 - A grid with one row or one column has no triangles, so only the error limit holds for it.
+- A looser limit may give a larger file.
+- A forged file isn't a damaged one, and there's no largest grid.
