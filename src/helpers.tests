@@ -1,8 +1,13 @@
 import random
 import ./grid { Grid }
+import ./sample { Sample }
 import ./wind { Wind }
 
 pub fn arrow(u: Int, v: Int) -> Wind { Wind { u: i32(u), v: i32(v) } }
+
+pub fn sample_of(wind: Wind?) -> Sample {
+  if wind is some(given) { Sample.of(given) } else { Sample.gap() }
+}
 
 // Among winds this small, ties, zeros and winds in one line are common.
 pub type Slight = Int where -4 <= it <= 4

@@ -163,6 +163,30 @@ inline fn Walk.advance(edit self, guess: Guess, value: Component) {
   (@west_miss, @northwest_miss) = (@misses[0], @misses[0])
 }
 
+// Replaces each value whose flag isn't 0 with its prediction.
+pub fn filled(take values: List<Component>, flags: [Component], width: Side) -> List<Component> {
+  require flags.size == values.size, values.size % width == 0
+  claim result.size == flags.size
+  claim never panics
+
+  // The predictors can only be judged once the flagged values are roughly right.
+  fill_by(edit values, flags, width, :smooth)
+  fill_by(edit values, flags, width, best_predictor(values, width))
+  values
+}
+
+fn fill_by(edit values: [Component], flags: [Component], width: Side, predictor: Predictor) {
+  require flags.size == values.size
+  claim never panics
+
+  var walk = Walk.new(width, predictor)
+  for i, flag in flags {
+    guess = walk.guess()
+    if flag != 0 and Component.of(guess.nearest) is some(predicted) { values[i] = predicted }
+    walk.advance(guess, values[i])
+  }
+}
+
 // Whether `bytes` are these values, coded with one predictor or another.
 pub spec fn holds(bytes: [u8], values: [Component], width: Side) -> Bool {
   opaque
@@ -175,8 +199,24 @@ pub simd fn encode(values: [Component], width: Side) -> List<u8> {
   claim values.size <= max_symbols_per_byte * result.size
   claim never panics
 
+  encode_by(values, width, best_predictor(values, width))
+}
+
+// For zeros and ones. An even average is the one predictor that doesn't expect a stray 1 to repeat.
+pub fn encode_flags(flags: [Component], width: Side) -> List<u8> {
+  claim holds(result, flags, width)
+  claim flags.size <= max_symbols_per_byte * result.size
+  claim never panics
+
+  encode_by(flags, width, :noisy)
+}
+
+simd fn encode_by(values: [Component], width: Side, predictor: Predictor) -> List<u8> {
+  claim holds(result, values, width)
+  claim values.size <= max_symbols_per_byte * result.size
+  claim never panics
+
   var encoder = Encoder.new(), models = [Model.new(); contexts], large = Model.new()
-  predictor = best_predictor(values, width)
   encoder.put_bits(Int(predictor), 8)
   var walk = Walk.new(width, predictor)
   for i, value in values {

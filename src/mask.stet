@@ -1,0 +1,71 @@
+// Takes the gaps out of a band's samples, so that the rest can be coded as plain winds, and puts
+// them back. The mask is a plane with 1 for each gap, or no bytes at all if there are none.
+import ./grid { Side }
+import ./plane
+import ./range_coder { Damaged }
+import ./sample { Sample }
+import ./steps { Step, nearest_count }
+import ./wind { Component, Wind }
+
+// Whether `mask` turns these winds into these samples.
+pub spec fn holds(mask: [u8], winds: [Wind], samples: [Sample], width: Side) -> Bool {
+  fills(winds, samples)
+    and if mask.size == 0 {
+      every sample in samples { not sample.is_gap() }
+    } else {
+      plane.holds(mask, flags_of(samples), width)
+    }
+}
+
+spec fn fills(winds: [Wind], samples: [Sample]) -> Bool {
+  winds.size == samples.size
+    and every i in 0..samples.size { samples[i].is_gap() or samples[i] == Sample.of(winds[i]) }
+}
+
+spec fn flags_of(samples: [Sample]) -> [Component] {
+  samples.map(sample => Component(Int(sample.is_gap())))
+}
+
+// Returns the mask, and the winds with one made up for each gap. `step` is the widest step.
+pub simd fn take_out(samples: [Sample], width: Side, step: Step) -> (List<u8>, List<Wind>) {
+  require samples.size % width == 0
+  claim holds(result.0, result.1, samples, width)
+  claim never panics
+
+  var winds = samples.map(sample => sample.wind() else Wind { u: 0, v: 0 })
+  if samples.count(sample => sample.is_gap()) == 0 { return ([], winds) }
+
+  flags = samples.map(sample => Component(Int(sample.is_gap())))
+  make_up_winds(edit winds, flags, width, step)
+  (plane.encode_flags(flags, width), winds)
+}
+
+// Gives each gap the wind that the planes will predict there, which costs least.
+fn make_up_winds(edit winds: [Wind], flags: [Component], width: Side, step: Step) {
+  require flags.size == winds.size, winds.size % width == 0
+  claim every i in 0..winds.size { flags[i] != 0 or winds[i] == (old winds)[i] }
+
+  us = plane.filled(winds.map(wind => Component(nearest_count(wind.u, step))), flags, width)
+  vs = plane.filled(winds.map(wind => Component(nearest_count(wind.v, step))), flags, width)
+  for i, flag in flags {
+    if flag == 0 { continue }
+    u = Component.of(us[i] * step) else continue
+    v = Component.of(vs[i] * step) else continue
+    winds[i] = Wind { u, v }
+  }
+}
+
+pub simd fn put_back(mask: [u8], winds: [Wind], width: Side, edit samples: [Sample]) {
+  require winds.size == samples.size
+  claim every original: List<Sample> {
+    if holds(mask, winds, original, width) { succeeds and samples == original }
+  }
+
+  claim never panics
+
+  for i, wind in winds { samples[i] = Sample.of(wind) }
+  if mask.is_empty() { return }
+  for i, flag in plane.decode(mask, samples.size, width) {
+    if flag == 1 { samples[i] = Sample.gap() } else if flag != 0 { fail Damaged {} }
+  }
+}
