@@ -1,33 +1,38 @@
-// Codes some rows of winds exactly. Any winds will do, but rounded ones take far fewer bytes.
+// Codes some rows of a grid exactly. Any winds will do, but rounded ones take far fewer bytes.
 //
 // A band has three messages, each after its length. The first two are planes of u and v, in widest
-// steps. The third corrects the few winds that aren't on such a step.
+// steps. The third corrects the few winds that aren't on such a step. If the band has gaps, the
+// rest of its bytes are their mask.
 import cursor
 import leb128
 import ./grid { Side }
+import ./mask
 import ./plane
 import ./range_coder { Damaged, Decoder, Encoder, Model, Natural }
+import ./sample { Sample }
 import ./span { Span, max_symbols_per_byte }
 import ./steps { Level, MaxError, Step, nearest_count, step_at }
 import ./wind { Component, Wind }
 
 part proofs/band
 
-// Whether `bytes` are a band of these winds.
-pub spec fn holds(bytes: [u8], winds: [Wind], width: Side, max_error: MaxError) -> Bool {
+// Whether `bytes` are a band of these samples.
+pub spec fn holds(bytes: [u8], samples: [Sample], width: Side, max_error: MaxError) -> Bool {
   opaque
-  any us: List<u8>, vs: List<u8>, corrections: List<u8> {
-    bytes == joined(us, vs, corrections)
+  any us: List<u8>, vs: List<u8>, corrections: List<u8>, gaps: List<u8>, winds: List<Wind> {
+    bytes == joined(us, vs, corrections) + gaps
+      and mask.holds(gaps, winds, samples, width)
       and parts_hold(us, vs, corrections, winds, width, max_error)
   }
 }
 
-pub fn encode(winds: [Wind], width: Side, max_error: MaxError) -> List<u8> {
-  require winds.size % width == 0
-  claim holds(result, winds, width, max_error), winds.size <= max_winds(result)
+pub fn encode(samples: [Sample], width: Side, max_error: MaxError) -> List<u8> {
+  require samples.size % width == 0
+  claim holds(result, samples, width, max_error), samples.size <= max_winds(result)
   claim never panics
 
   step = step_at(0, max_error)
+  (gaps, winds) = mask.take_out(samples, width, step)
   var us = List.filled(winds.size, Component(0)), vs = List.filled(winds.size, Component(0))
   var corrected = List<Int>()
   for i, wind in winds {
@@ -49,7 +54,8 @@ pub fn encode(winds: [Wind], width: Side, max_error: MaxError) -> List<u8> {
   cursor.put_length_prefixed(edit bytes, u_bytes)
   cursor.put_length_prefixed(edit bytes, v_bytes)
   cursor.put_length_prefixed(edit bytes, corrections)
-  prove bytes == joined(u_bytes, v_bytes, corrections)
+  bytes.extend(gaps)
+  prove bytes == joined(u_bytes, v_bytes, corrections) + gaps
   prove parts_hold(u_bytes, v_bytes, corrections, winds, width, max_error)
   bytes
 }
@@ -57,26 +63,28 @@ pub fn encode(winds: [Wind], width: Side, max_error: MaxError) -> List<u8> {
 // Each wind has a symbol in both planes, so no band of this many bytes has more winds.
 pub fn max_winds(bytes: [u8]) -> Int { bytes.size * max_symbols_per_byte / 2 }
 
-pub fn decode(bytes: [u8], width: Side, max_error: MaxError, edit winds: [Wind]) {
-  claim every original: List<Wind> {
-    if original.size == winds.size and holds(bytes, original, width, max_error) {
-      succeeds and winds == original
+pub fn decode(bytes: [u8], width: Side, max_error: MaxError, edit samples: [Sample]) {
+  claim every original: List<Sample> {
+    if original.size == samples.size and holds(bytes, original, width, max_error) {
+      succeeds and samples == original
     }
   }
 
   claim never panics
 
-  (u_bytes, v_bytes, corrections) = split(bytes) else fail Damaged {}
+  (u_bytes, v_bytes, corrections, gaps) = split(bytes) else fail Damaged {}
 
-  us = plane.decode(u_bytes, winds.size, width)
-  vs = plane.decode(v_bytes, winds.size, width)
+  us = plane.decode(u_bytes, samples.size, width)
+  vs = plane.decode(v_bytes, samples.size, width)
+  var winds = List.filled(samples.size, Wind { u: 0, v: 0 })
   decode_corrections(corrections, us, vs, max_error, edit winds)
+  mask.put_back(gaps, winds, width, edit samples)
 }
 
-fn split(bytes: [u8]) -> ([u8], [u8], [u8])? {
-  claim every a: List<u8>, b: List<u8>, c: List<u8> {
-    if bytes == joined(a, b, c) {
-      result is some(parts) and parts.0 == a and parts.1 == b and parts.2 == c
+fn split(bytes: [u8]) -> ([u8], [u8], [u8], [u8])? {
+  claim every a: List<u8>, b: List<u8>, c: List<u8>, rest: List<u8> {
+    if bytes == joined(a, b, c) + rest {
+      result is some(parts) and parts.0 == a and parts.1 == b and parts.2 == c and parts.3 == rest
     }
   }
 
@@ -87,7 +95,7 @@ fn split(bytes: [u8]) -> ([u8], [u8], [u8])? {
     return none
   }
 
-  if input.is_at_end() { parts } else { none }
+  (parts.0, parts.1, parts.2, input.rest)
 }
 
 fn decode_corrections(

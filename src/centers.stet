@@ -1,6 +1,7 @@
 // The triangles of a grid, and the place and type of the calm point in each.
 import ./calm { has_calm_point }
 import ./grid { Grid }
+import ./sample { Sample }
 import ./wind { Wind, cross }
 
 part proofs/centers
@@ -16,11 +17,15 @@ pub fn Triangle.is_in(self, grid: Grid) -> Bool { @x < grid.width - 1 and @y < g
 // The winds at the two ends of the cut, and at the northeast or southwest corner.
 pub data Corners { northwest: Wind, southeast: Wind, third: Wind }
 
-pub fn Triangle.corners(self, grid: Grid) -> Corners {
+// Returns none if a corner is missing. Such a triangle has no calm point.
+pub fn Triangle.corners(self, grid: Grid) -> Corners? {
   require @is_in(grid)
   spec at = @y * grid.width + @x
-  claim result.northwest == grid.winds[at], result.southeast == grid.winds[at + grid.width + 1]
-  claim result.third == grid.winds[if @half is :upper { at + 1 } else { at + grid.width }]
+  claim result == Corners.of(
+    grid.winds[at],
+    grid.winds[at + grid.width + 1],
+    grid.winds[if @half is :upper { at + 1 } else { at + grid.width }],
+  )
   claim never panics
 
   (x, y) = (Int(@x), Int(@y))
@@ -29,7 +34,15 @@ pub fn Triangle.corners(self, grid: Grid) -> Corners {
     :lower => grid.row(y + 1)[x]
   }
 
-  Corners { northwest: grid.row(y)[x], southeast: grid.row(y + 1)[x + 1], third }
+  Corners.of(grid.row(y)[x], grid.row(y + 1)[x + 1], third)
+}
+
+fn Corners.of(northwest: Sample, southeast: Sample, third: Sample) -> Corners? {
+  Corners {
+    northwest: try northwest.wind(),
+    southeast: try southeast.wind(),
+    third: try third.wind(),
+  }
 }
 
 pub table Kind             | title: Str {

@@ -1,4 +1,4 @@
-import ./helpers { arrow }
+import ./helpers { arrow, tiled }
 
 // One cell of the flow u = a east + b north, v = c east + d north. Its calm point is `x` quarters
 // of a cell east of the northwest corner, and `y` quarters south.
@@ -9,16 +9,16 @@ fn cell_of_flow(flow: [Int; 4], x: Int, y: Int) -> Grid {
     arrow(a * east + b * north, c * east + d * north)
   })
 
-  Grid { width: 2, height: 2, decimals: 0, winds }
+  tiled(winds, 2, 2)
 }
 
 fn kind_in(grid: Grid, half: Half) -> Kind? {
-  Triangle { x: 0, y: 0, half }.corners(grid).kind(half)
+  Triangle { x: 0, y: 0, half }.corners(grid)?.kind(half)
 }
 
 fn place_in(grid: Grid, half: Half) -> Place {
   triangle = Triangle { x: 0, y: 0, half }
-  triangle.place(triangle.corners(grid))
+  triangle.place(triangle.corners(grid) else panic("it has no gaps"))
 }
 
 table textbook_flow(kind: Kind) -> [Int; 4] {
@@ -63,7 +63,7 @@ test "a calm point on the cut is in both halves" {
 test "the strongest winds don't overflow" {
   most = 999_999_999
   winds = [arrow(-most, most), arrow(most, most), arrow(-most, -most), arrow(most, -most)]
-  grid = Grid { width: 2, height: 2, decimals: 0, winds }
+  grid = tiled(winds, 2, 2)
   expect kind_in(grid, each(Half.all)) == :source
   expect place_in(grid, :upper) == Place { x: 0.5, y: 0.5, is_on_border: true }
 }

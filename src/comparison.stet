@@ -3,7 +3,7 @@ import parallel
 import ./centers { Corners, Half, Kind, Triangle }
 import ./grid { Grid, Side }
 import ./promises { is_on_east_edge, keeps_cell, keeps_cell_types, keeps_centers, keeps_types }
-import ./wind { Wind, distance }
+import ./sample { Sample }
 
 part proofs/comparison
 
@@ -80,7 +80,7 @@ pub spec fn Comparison.fits(self, grid: Grid) -> Bool {
 }
 
 // A triangle, with its corners in each grid.
-pub spec data Pair { triangle: Triangle, before: Corners, after: Corners }
+pub spec data Pair { triangle: Triangle, before: Corners?, after: Corners? }
 
 // The triangles whose northwest corners are in the rows from `first` up to `end`, in order.
 pub spec fn pairs_in_rows(before: Grid, after: Grid, first: Int, end: Int) -> [Pair] {
@@ -121,9 +121,9 @@ spec fn pair_at(before: Grid, after: Grid, x: Int, y: Int, half: Half) -> Pair {
   Pair { triangle, before: triangle.corners(before), after: triangle.corners(after) }
 }
 
-spec fn Pair.kind_before(self) -> Kind? { @before.kind(@triangle.half) }
+spec fn Pair.kind_before(self) -> Kind? { @before?.kind(@triangle.half) }
 
-spec fn Pair.kind_after(self) -> Kind? { @after.kind(@triangle.half) }
+spec fn Pair.kind_after(self) -> Kind? { @after?.kind(@triangle.half) }
 
 spec fn Pair.has(self, outcome: Outcome) -> Bool {
   (was, now) = (@kind_before(), @kind_after())
@@ -157,16 +157,16 @@ pub spec fn Comparison.describes(self, pairs: [Pair]) -> Bool {
 // Whether no wind from `first` up to `end` is further off than `error`, and one is that far off.
 pub spec fn is_largest_error(
   error: Int,
-  before: [Wind],
-  after: [Wind],
+  before: [Sample],
+  after: [Sample],
   first: Int,
   end: Int,
 ) -> Bool {
   0 <= first <= end <= before.size
     and after.size == before.size
     and error >= 0
-    and (every i in first..end { distance(after[i], before[i]) <= error })
-    and (error == 0 or any i in first..end { distance(after[i], before[i]) == error })
+    and (every i in first..end { after[i].distance(before[i]) <= error })
+    and (error == 0 or any i in first..end { after[i].distance(before[i]) == error })
 }
 
 // Compares the winds in some rows, and the cells just south of them.
@@ -227,13 +227,13 @@ fn compare_row(before: Grid, after: Grid, y: Int) -> Comparison {
   found
 }
 
-fn Comparison.add_triangle(edit self, triangle: Triangle, before: Corners, after: Corners) {
+fn Comparison.add_triangle(edit self, triangle: Triangle, before: Corners?, after: Corners?) {
   proved require @has_room()
   claim @is_one_more(old self, Pair { triangle, before, after })
   claim never panics
 
-  kind_before = before.kind(triangle.half)
-  kind_after = after.kind(triangle.half)
+  kind_before = before?.kind(triangle.half)
+  kind_after = after?.kind(triangle.half)
   outcome: Outcome = match (kind_before, kind_after) {
     (none, none) => return
     (none, some(_)) => :created
@@ -260,18 +260,18 @@ fn Comparison.join(edit self, later: Comparison) {
   @triangles.extend(later.triangles)
 }
 
-simd fn largest_distance(before: [Wind], after: [Wind]) -> Int {
+simd fn largest_distance(before: [Sample], after: [Sample]) -> Int {
   require before.size == after.size
   claim is_largest_error(result, before, after, 0, before.size)
 
   var largest = 0
-  for x in 0..before.size { largest = max(largest, distance(after[x], before[x])) }
+  for x in 0..before.size { largest = max(largest, after[x].distance(before[x])) }
 
   largest
 }
 
 // Returns the signs that all four rows have in each column.
-simd fn shared_signs(a: [Wind], b: [Wind], c: [Wind], d: [Wind]) -> List<u8> {
+simd fn shared_signs(a: [Sample], b: [Sample], c: [Sample], d: [Sample]) -> List<u8> {
   require b.size == a.size, c.size == a.size, d.size == a.size
   claim result.size == a.size
   claim every x in 0..a.size {
@@ -286,7 +286,8 @@ simd fn shared_signs(a: [Wind], b: [Wind], c: [Wind], d: [Wind]) -> List<u8> {
   shared
 }
 
-// One bit each for blowing east, west, north and south.
-fn signs(wind: Wind) -> u8 {
+// One bit each for blowing east, west, north and south. Any bits would do for a gap, since its
+// triangles have no calm point to miss.
+fn signs(wind: Sample) -> u8 {
   u8(wind.u > 0) | (u8(wind.u < 0) << 1) | (u8(wind.v > 0) << 2) | (u8(wind.v < 0) << 3)
 }

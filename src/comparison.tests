@@ -1,4 +1,5 @@
-import ./helpers { Breeze, Small, arrow, tiled }
+import ./helpers { Breeze, Small, arrow, tiled, tiled_with_gaps }
+import ./wind { Wind }
 
 fn cell(northwest: Wind, northeast: Wind, southwest: Wind, southeast: Wind) -> Grid {
   tiled([northwest, northeast, southwest, southeast], 2, 2)
@@ -33,6 +34,14 @@ test "a calm sea is counted, but not listed" {
   expect found.triangles == []
 }
 
+test "a triangle with a missing corner has no calm point, even if another is 0,0" {
+  calm = arrow(0, 0)
+  cut = tiled_with_gaps([none, calm, calm, calm], 2, 2)
+  half = tiled_with_gaps([calm, none, calm, calm], 2, 2)
+  expect outcomes(cut, cut) == []
+  expect outcomes(half, half) == [:kept]
+}
+
 test "skipping cells and sharing out rows changes nothing" (
   first: List<Breeze>,
   second: List<Breeze>,
@@ -62,7 +71,7 @@ test "every row is compared once, however the rows are shared out" {
   height = each(63, 64, 65, 129, 200)
   sea = tiled([], 2, height)
   var gusty = copy sea.winds
-  gusty[2 * height - 1] = arrow(0, -7)
+  gusty[2 * height - 1] = Sample.of(arrow(0, -7))
   found = compare(sea, Grid { ..sea, winds: gusty })
   expect found.kinds_before.sum() == 2 * (height - 1)
   expect found.triangles == Half.all.map(half => Triangle { x: 0, y: u32(height - 2), half })

@@ -1,4 +1,4 @@
-import ./wind { Wind }
+import ./sample { Sample }
 
 // A packed file holds each side in 32 bits.
 pub type Side = Int where 1 <= it < 1 << 31
@@ -7,10 +7,10 @@ pub type Side = Int where 1 <= it < 1 << 31
 pub type Decimals = Int where 0 <= it <= 9
 
 // The rows run from north to south, and each row from west to east.
-pub data Grid { width: Side, height: Side, decimals: Decimals, winds: List<Wind> }
+pub data Grid { width: Side, height: Side, decimals: Decimals, winds: List<Sample> }
   where winds.size == width * height
 
-pub fn Grid.row(self, y: Int) -> [Wind] {
+pub fn Grid.row(self, y: Int) -> [Sample] {
   require 0 <= y < @height
   claim result.size == @width
 

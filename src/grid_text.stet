@@ -7,6 +7,7 @@
 import parallel
 import ./grid { Decimals, Grid, Side }
 import ./numbers
+import ./sample { Sample }
 import ./wind { Wind, max_component }
 
 part proofs/parsing, proofs/writing
@@ -37,7 +38,7 @@ spec fn spells_header(line: [u8], width: Int, height: Int, decimals: Int) -> Boo
     and words[3].parse_digits(10) == decimals
 }
 
-spec fn spells_row(line: [u8], decimals: Decimals, row: [Wind]) -> Bool {
+spec fn spells_row(line: [u8], decimals: Decimals, row: [Sample]) -> Bool {
   opaque
   words = line.word_list()
   (every c in line { c is ' ' | '\t' or not c.is_space() })
@@ -45,10 +46,19 @@ spec fn spells_row(line: [u8], decimals: Decimals, row: [Wind]) -> Bool {
     and every x in 0..row.size { spells_wind(words[x], decimals, row[x]) }
 }
 
-spec fn spells_wind(word: [u8], decimals: Decimals, wind: Wind) -> Bool {
+spec fn spells_wind(word: [u8], decimals: Decimals, sample: Sample) -> Bool {
   opaque
   (u, v) = word.cut(',')
+  wind = sample.wind() else return is_nan(u) and is_nan(v else [])
   numbers.value_of(u, decimals) == wind.u and numbers.value_of(v else [], decimals) == wind.v
+}
+
+spec fn is_nan(word: [u8]) -> Bool {
+  sign = Int(word.size > 0 and word[0] == '-')
+  word.size == sign + 3
+    and word[sign] is 'n' | 'N'
+    and word[sign + 1] is 'a' | 'A'
+    and word[sign + 2] is 'n' | 'N'
 }
 
 pub fn parse(text: [u8]) -> Grid fails BadLine {
@@ -76,7 +86,7 @@ pub fn parse(text: [u8]) -> Grid fails BadLine {
     fail bad_line(1, "the file is too short for {width} by {height} winds")
   }
 
-  var winds = List.filled(width * height, Wind { u: 0, v: 0 })
+  var winds = List.filled(width * height, Sample { u: 0, v: 0 })
 
   // A pass notes its row's problem and doesn't fail, so that a proof can follow the loop.
   var problems = List<RowProblem?>.filled(height, none)
@@ -123,7 +133,7 @@ fn parse_header(line: [u8]) -> (Side, Side, Decimals)? {
 type RowProblem = number(numbers.Problem) | layout
 type BadRow {}
 
-fn row_problem(line: [u8], decimals: Decimals, edit row: [Wind]) -> RowProblem? {
+fn row_problem(line: [u8], decimals: Decimals, edit row: [Sample]) -> RowProblem? {
   claim is_outcome(result, line, decimals, row)
 
   parse_row(line, decimals, edit row) catch e {
@@ -136,7 +146,7 @@ fn row_problem(line: [u8], decimals: Decimals, edit row: [Wind]) -> RowProblem? 
   none
 }
 
-fn parse_row(line: [u8], decimals: Decimals, edit row: [Wind]) {
+fn parse_row(line: [u8], decimals: Decimals, edit row: [Sample]) {
   claim if succeeds { spells_row(line, decimals, row) }
   claim if is_row(line, decimals, row.size) { succeeds }
   claim never panics
@@ -157,7 +167,7 @@ fn parse_row(line: [u8], decimals: Decimals, edit row: [Wind]) {
     spec comma = at
     if line.get(at) != ',' { fail BadRow {} }
     at += 1
-    row[x] = Wind { u, v: numbers.read(line, edit at, decimals) }
+    row[x] = Sample.of(Wind { u, v: numbers.read(line, edit at, decimals) })
     spec end = at
     if not skip_spaces(line, edit at) and at < line.size { fail BadRow {} }
     proof reads_wind(line, x, start, comma, end, at, decimals, row[x])
@@ -228,13 +238,11 @@ fn piece_text(grid: Grid, start: Int, end: Int) -> List<u8> {
 
   var text = List.filled((end - start) * 2 * (numbers.max_text_size + 1), u8(0))
   var at: Size = 0, x = start % grid.width
-  for i, wind in grid.winds[start..end] {
+  for i, sample in grid.winds[start..end] {
     invariant at <= i * 2 * (numbers.max_text_size + 1), x == (start + i) % grid.width
     invariant text[..at] == winds_text(grid, start, start + i)
 
-    numbers.write(wind.u, grid.decimals, edit text, edit at)
-    put(',', edit text, edit at)
-    numbers.write(wind.v, grid.decimals, edit text, edit at)
+    put_sample(sample, grid.decimals, edit text, edit at)
     x = if x + 1 == grid.width { 0 } else { x + 1 }
     put(if x == 0 { '\n' } else { ' ' }, edit text, edit at)
   }
@@ -242,6 +250,23 @@ fn piece_text(grid: Grid, start: Int, end: Int) -> List<u8> {
   text.truncate(at)
   text
 }
+
+inline fn put_sample(sample: Sample, decimals: Decimals, edit text: [u8], edit at: Size) {
+  require at + 2 * numbers.max_text_size + 1 <= text.size
+  claim old at <= at <= old at + 2 * numbers.max_text_size + 1
+  claim text[..at] == (old text)[..old at] + wind_text(sample, decimals)
+
+  if sample.wind() is some(wind) {
+    numbers.write(wind.u, decimals, edit text, edit at)
+    put(',', edit text, edit at)
+    numbers.write(wind.v, decimals, edit text, edit at)
+  } else {
+    text[at..at + gap_text.size].copy_from(gap_text)
+    at += gap_text.size
+  }
+}
+
+const gap_text = "nan,nan"
 
 inline fn put(byte: u8, edit text: [u8], edit at: Size) {
   require at < text.size

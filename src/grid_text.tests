@@ -1,4 +1,4 @@
-import ./helpers { Small, arrow, tiled }
+import ./helpers { Small, arrow, tiled, tiled_with_gaps }
 
 fn text_of(grid: Grid, piece_size: Int) -> List<u8> {
   var text = List<u8>()
@@ -13,8 +13,14 @@ fn refusal(text: [u8]) -> Text {
 
 test "a grid is read with any spacing, and written with one" {
   grid = parse("wind 2 2 1\r\n 1.5,0  -2,0.1\r\n0,0\t3.0,-4.5 \r\n\n")
-  expect grid.winds == [arrow(15, 0), arrow(-20, 1), arrow(0, 0), arrow(30, -45)]
+  expect grid.winds
+    == [arrow(15, 0), arrow(-20, 1), arrow(0, 0), arrow(30, -45)].map(wind => Sample.of(wind))
   expect text_of(grid, 3) == "wind 2 2 1\n1.5,0.0 -2.0,0.1\n0.0,0.0 3.0,-4.5\n".bytes
+}
+
+test "a gap is written as nan,nan" {
+  expect text_of(tiled_with_gaps([none, arrow(1, 2), none], 3, 1), 2)
+    == "wind 3 1 0\nnan,nan 1,2 nan,nan\n".bytes
 }
 
 test "reading undoes writing" (

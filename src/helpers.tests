@@ -19,8 +19,13 @@ pub type Small = Int where 1 <= it <= 9
 
 // Repeats the winds until they fill the grid. With none, it's all calm.
 pub fn tiled(winds: [Wind], width: Int, height: Int) -> Grid {
+  tiled_with_gaps(winds.map(wind => some(wind)), width, height)
+}
+
+// The same, where none is a gap.
+pub fn tiled_with_gaps(winds: [Wind?], width: Int, height: Int) -> Grid {
   filling = List.filled_by(width * height, i => {
-    if winds.is_empty() { arrow(0, 0) } else { winds[i % winds.size] }
+    sample_of(if winds.is_empty() { arrow(0, 0) } else { winds[i % winds.size] })
   })
 
   Grid { width, height, decimals: 0, winds: filling }
@@ -34,9 +39,11 @@ pub fn stormy(width: Int, height: Int) -> Grid {
     north = 6.1 - 12.0 * F64(i / width) / F64(height)
     swirl = 4000.0 / (1.0 + east * east + north * north)
     (u, v) = (900.0 - swirl * north, swirl * east)
-    arrow(
-      u.to_int_clamped(-9999, 9999) + rng.below(9),
-      v.to_int_clamped(-9999, 9999) + rng.below(9),
+    Sample.of(
+      arrow(
+        u.to_int_clamped(-9999, 9999) + rng.below(9),
+        v.to_int_clamped(-9999, 9999) + rng.below(9),
+      )
     )
   })
 

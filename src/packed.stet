@@ -14,8 +14,8 @@ import leb128
 import parallel
 import ./band
 import ./grid { Decimals, Grid, Side }
+import ./sample { Sample }
 import ./steps { MaxError }
-import ./wind { Wind }
 
 part proofs/packed
 
@@ -194,22 +194,22 @@ fn read_bands(bytes: [u8], header: Header) -> List<[u8]> {
   found
 }
 
-fn decode_bands(bands: [[u8]], header: Header) -> List<Wind> {
+fn decode_bands(bands: [[u8]], header: Header) -> List<Sample> {
   require bands.size == header.band_count()
   claim if succeeds { result.size == header.width * header.height }
-  claim every original: List<Wind> {
+  claim every original: List<Sample> {
     if all_hold(header, bands, original) { succeeds and result == original }
   }
 
   claim never panics
 
-  var winds = List.filled(header.width * header.height, Wind { u: 0, v: 0 })
+  var winds = List.filled(header.width * header.height, Sample { u: 0, v: 0 })
   band_size = header.band_start(1)
 
   // A pass notes its damage and doesn't fail, so that a proof can follow the loop.
   var is_sound = List.filled(bands.size, false)
   parallel.each_index(bands.size, i => {
-    invariant every original: List<Wind> {
+    invariant every original: List<Sample> {
       if all_hold(header, bands, original) {
         (every k in 0..i { is_sound[k] })
           and winds[..header.band_start(i)] == original[..header.band_start(i)]
@@ -224,8 +224,8 @@ fn decode_bands(bands: [[u8]], header: Header) -> List<Wind> {
   winds
 }
 
-fn decode_band(bytes: [u8], header: Header, edit winds: [Wind]) -> Bool {
-  claim every original: List<Wind> {
+fn decode_band(bytes: [u8], header: Header, edit winds: [Sample]) -> Bool {
+  claim every original: List<Sample> {
     if original.size == winds.size and band.holds(bytes, original, header.width, header.max_error) {
       result and winds == original
     }

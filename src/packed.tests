@@ -1,5 +1,6 @@
 import codec
-import ./helpers { Small, arrow, stormy, tiled }
+import ./helpers { Small, arrow, stormy, tiled, tiled_with_gaps }
+import ./wind { Wind }
 import ./rounding
 
 fn rounded_storm() -> Grid { rounding.round(stormy(8, 6), 50) }
@@ -21,6 +22,17 @@ test "decoding undoes encoding" (
   band_rows: Small,
 ) {
   grid = Grid { ..tiled(winds, width, height), decimals }
+  expect decode(encode_in_bands(grid, max_error, band_rows)) == grid
+}
+
+test "decoding undoes encoding, whichever bands have gaps" (
+  winds: List<Wind?>,
+  width: Small,
+  height: Small,
+  max_error: MaxError,
+  band_rows: Small,
+) {
+  grid = tiled_with_gaps(winds, width, height)
   expect decode(encode_in_bands(grid, max_error, band_rows)) == grid
 }
 

@@ -2,29 +2,36 @@
 import ./calm { has_calm_point }
 import ./centers { Half, Triangle }
 import ./grid { Grid, Side }
+import ./sample { Sample }
 import ./steps { MaxError }
-import ./wind { Wind, distance }
 
 // All that SPEC.md promises of an unpacked grid.
 pub spec fn is_faithful(original: Grid, unpacked: Grid, max_error: MaxError) -> Bool {
   unpacked.width == original.width
     and unpacked.height == original.height
     and unpacked.decimals == original.decimals
+    and keeps_gaps(original.winds, unpacked.winds)
     and keeps_centers(original.winds, unpacked.winds, 0, original.width)
     and keeps_types(original, unpacked)
     and is_within(original.winds, unpacked.winds, max_error)
 }
 
+// Whether every gap is still a gap, and every wind a wind.
+pub spec fn keeps_gaps(before: [Sample], after: [Sample]) -> Bool {
+  after.size == before.size
+    and every i in 0..before.size { after[i].is_gap() == before[i].is_gap() }
+}
+
 // Whether both triangles of every cell are kept. The lists are the part of a grid's that begins at
 // `start`.
-pub spec fn keeps_centers(before: [Wind], after: [Wind], start: Size, width: Side) -> Bool {
+pub spec fn keeps_centers(before: [Sample], after: [Sample], start: Size, width: Side) -> Bool {
   after.size == before.size and every i in 0..before.size - width - 1 {
     if not is_on_east_edge(start + i, width) { keeps_cell(before, after, i, width) }
   }
 }
 
 // The cell's northwest corner is the wind at i.
-pub spec fn keeps_cell(before: [Wind], after: [Wind], i: Int, width: Side) -> Bool {
+pub spec fn keeps_cell(before: [Sample], after: [Sample], i: Int, width: Side) -> Bool {
   require after.size == before.size, 0 <= i < before.size - width - 1
 
   keeps_triangle(before, after, i, i + width + 1, i + 1)
@@ -33,17 +40,22 @@ pub spec fn keeps_cell(before: [Wind], after: [Wind], i: Int, width: Side) -> Bo
 
 // A triangle with a calm point has exactly the same corners as before, and one without has gained
 // none.
-spec fn keeps_triangle(before: [Wind], after: [Wind], a: Int, b: Int, c: Int) -> Bool {
+spec fn keeps_triangle(before: [Sample], after: [Sample], a: Int, b: Int, c: Int) -> Bool {
   require after.size == before.size,
     0 <= a < before.size,
     0 <= b < before.size,
     0 <= c < before.size
 
-  if has_calm_point(before[a], before[b], before[c]) {
+  if is_calm_between(before[a], before[b], before[c]) {
     after[a] == before[a] and after[b] == before[b] and after[c] == before[c]
   } else {
-    not has_calm_point(after[a], after[b], after[c])
+    not is_calm_between(after[a], after[b], after[c])
   }
+}
+
+// A triangle with a missing corner has no calm point.
+spec fn is_calm_between(a: Sample, b: Sample, c: Sample) -> Bool {
+  a.wind() is some(x) and b.wind() is some(y) and c.wind() is some(z) and has_calm_point(x, y, z)
 }
 
 pub spec fn is_on_east_edge(i: Int, width: Side) -> Bool { (i + 1) % width == 0 }
@@ -63,11 +75,11 @@ pub spec fn keeps_cell_types(before: Grid, after: Grid, x: Int, y: Int) -> Bool 
 
   every half: Half {
     triangle = Triangle { x: u32(x), y: u32(y), half }
-    triangle.corners(after).kind(half) == triangle.corners(before).kind(half)
+    triangle.corners(after)?.kind(half) == triangle.corners(before)?.kind(half)
   }
 }
 
-pub spec fn is_within(before: [Wind], after: [Wind], max_error: MaxError) -> Bool {
+pub spec fn is_within(before: [Sample], after: [Sample], max_error: MaxError) -> Bool {
   after.size == before.size
-    and every i in 0..before.size { distance(after[i], before[i]) <= max_error }
+    and every i in 0..before.size { after[i].distance(before[i]) <= max_error }
 }

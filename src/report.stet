@@ -25,7 +25,7 @@ pub fn size_line(grid: Grid, packed_size: Size) -> Text {
 fn describe(triangle: Triangle, grid: Grid) -> Text {
   require triangle.is_in(grid)
 
-  corners = triangle.corners(grid)
+  corners = triangle.corners(grid) else return "nothing"
   kind = corners.kind(triangle.half) else return "nothing"
   if kind is :flat { return kind.title }
 

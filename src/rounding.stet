@@ -5,12 +5,14 @@
 // neighbors are now, and it may use all of it.
 import ./grid { Grid, Side }
 import ./leeway { leeway }
-import ./promises { is_within, keeps_centers }
+import ./promises { is_within, keeps_centers, keeps_gaps }
+import ./sample { Sample, missing }
 import ./steps { MaxError, nearest_count, step_at }
 import ./wind { Component, Wind, distance }
 
 pub fn round(grid: Grid, max_error: MaxError) -> Grid {
   claim result.width == grid.width, result.height == grid.height, result.decimals == grid.decimals
+  claim keeps_gaps(grid.winds, result.winds)
   claim keeps_centers(grid.winds, result.winds, 0, grid.width)
   claim is_within(grid.winds, result.winds, max_error)
   claim never panics
@@ -24,6 +26,7 @@ pub fn round(grid: Grid, max_error: MaxError) -> Grid {
 fn round_in_stretches(grid: Grid, max_error: MaxError, stretch: Int) -> Grid {
   require stretch > 0
   claim result.width == grid.width, result.height == grid.height, result.decimals == grid.decimals
+  claim keeps_gaps(grid.winds, result.winds)
   claim keeps_centers(grid.winds, result.winds, 0, grid.width)
   claim is_within(grid.winds, result.winds, max_error)
 
@@ -65,7 +68,7 @@ spec fn is_near_an_end(i: Int, size: Int, stretch: Int, reach: Int) -> Bool {
 // Rounds the winds from `from` up to `to`. `winds` is the part of a grid's list that begins at
 // `start`.
 fn round_span(
-  edit winds: [Wind],
+  edit winds: [Sample],
   start: Size,
   width: Side,
   from: Size,
@@ -73,6 +76,7 @@ fn round_span(
   max_error: MaxError,
 ) {
   require to <= winds.size
+  claim keeps_gaps(old winds, winds)
   claim keeps_centers(old winds, winds, start, width)
   claim is_within(old winds, winds, max_error)
   claim every k in 0..winds.size {
@@ -90,66 +94,77 @@ fn round_span(
   }
 }
 
-inline fn round_one(edit winds: [Wind], start: Size, width: Side, i: Int, max_error: MaxError) {
+inline fn round_one(edit winds: [Sample], start: Size, width: Side, i: Int, max_error: MaxError) {
   require 0 <= i < winds.size
+  claim keeps_gaps(old winds, winds)
   claim keeps_centers(old winds, winds, start, width)
-  claim distance(winds[i], (old winds)[i]) <= max_error
+  claim winds[i].distance((old winds)[i]) <= max_error
   claim every k in 0..winds.size {
     if k != i { winds[k] == (old winds)[k] }
   }
 
+  wind = winds[i].wind() else return
   room = if is_steady(winds, width, i, max_error) {
     max_error
   } else {
-    min(max_error, room_in_triangles(winds, start, width, i))
+    min(max_error, room_in_triangles(wind, winds, start, width, i))
   }
 
-  winds[i] = round_within(winds[i], room, max_error)
+  winds[i] = Sample.of(round_within(wind, room, max_error))
 }
 
 // The common case, which needs no cross products: a component has the same sign at all six
-// neighbors, and no move within the error limit can change it.
-inline fn is_steady(winds: [Wind], width: Side, i: Int, max_error: MaxError) -> Bool {
+// neighbors, none of which is missing, and no move within the error limit can change it.
+inline fn is_steady(winds: [Sample], width: Side, i: Int, max_error: MaxError) -> Bool {
   if i <= width or i + width + 1 >= winds.size { return false }
 
-  var low = winds[i], high = winds[i]
+  wind = winds[i]
+  var low_u = wind.u, high_u = wind.u, low_v = wind.v, high_v = wind.v
   for offset in [-width - 1, -width, -1, 1, width, width + 1] {
     other = winds[i + offset]
-    low = Wind { u: min(low.u, other.u), v: min(low.v, other.v) }
-    high = Wind { u: max(high.u, other.u), v: max(high.v, other.v) }
+    (low_u, high_u) = (min(low_u, other.u), max(high_u, other.u))
+    (low_v, high_v) = (min(low_v, other.v), max(high_v, other.v))
   }
 
-  wind = winds[i]
-  ((low.u > 0) & (wind.u > max_error))
-    | ((high.u < 0) & (wind.u < -max_error))
-    | ((low.v > 0) & (wind.v > max_error))
-    | ((high.v < 0) & (wind.v < -max_error))
+  is_one_way = ((low_u > 0) & (wind.u > max_error))
+    | ((high_u < 0) & (wind.u < -max_error))
+    | ((low_v > 0) & (wind.v > max_error))
+    | ((high_v < 0) & (wind.v < -max_error))
+  is_one_way & (high_u < missing)
 }
 
 // The least leeway that the wind has in any of its triangles.
-fn room_in_triangles(winds: [Wind], start: Size, width: Side, i: Int) -> Int {
-  wind = winds[i]
+fn room_in_triangles(wind: Wind, winds: [Sample], start: Size, width: Side, i: Int) -> Int {
   (north, south) = (i - width, i + width)
   var room = Int.max_value()
   if is_cell(i, winds.size, start, width) {
-    room = min(room, leeway(wind, winds[south + 1], winds[i + 1]))
-    room = min(room, leeway(wind, winds[south + 1], winds[south]))
+    room = min(room, room_between(wind, winds[south + 1], winds[i + 1]))
+    room = min(room, room_between(wind, winds[south + 1], winds[south]))
   }
 
   if is_cell(north - 1, winds.size, start, width) {
-    room = min(room, leeway(wind, winds[north - 1], winds[north]))
-    room = min(room, leeway(wind, winds[north - 1], winds[i - 1]))
+    room = min(room, room_between(wind, winds[north - 1], winds[north]))
+    room = min(room, room_between(wind, winds[north - 1], winds[i - 1]))
   }
 
   if is_cell(i - 1, winds.size, start, width) {
-    room = min(room, leeway(wind, winds[i - 1], winds[south]))
+    room = min(room, room_between(wind, winds[i - 1], winds[south]))
   }
 
   if is_cell(north, winds.size, start, width) {
-    room = min(room, leeway(wind, winds[north], winds[i + 1]))
+    room = min(room, room_between(wind, winds[north], winds[i + 1]))
   }
 
   room
+}
+
+// A triangle with a missing corner has no calm point, wherever its winds go.
+inline fn room_between(wind: Wind, b: Sample, c: Sample) -> Int {
+  if b.wind() is some(second) and c.wind() is some(third) {
+    leeway(wind, second, third)
+  } else {
+    Int.max_value()
+  }
 }
 
 // Whether the wind at i is a cell's northwest corner.

@@ -1,6 +1,6 @@
 import random
 import ./comparison { compare }
-import ./helpers { Small, arrow, stormy, tiled }
+import ./helpers { Small, arrow, sample_of, stormy, tiled }
 
 fn expect_faithful(grid: Grid, max_error: MaxError, stretch: Int) {
   found = compare(grid, round_in_stretches(grid, max_error, stretch))
@@ -10,7 +10,12 @@ fn expect_faithful(grid: Grid, max_error: MaxError, stretch: Int) {
 
 // Rounds each wind alone, as a coder that knew nothing of centers would.
 fn plainly_rounded(grid: Grid, max_error: MaxError) -> Grid {
-  Grid { ..grid, winds: grid.winds.map(wind => round_within(wind, max_error, max_error)) }
+  Grid {
+    ..grid,
+    winds: grid.winds.map(
+      sample => sample_of(sample.wind().map(wind => round_within(wind, max_error, max_error)))
+    ),
+  }
 }
 
 test "any winds keep their centers" (
@@ -51,7 +56,14 @@ test "the corners of a borderline triangle stay exact, and other winds are round
   // The first two winds are opposed, so there's a calm point on the edge between them.
   winds = [arrow(-7, -14), arrow(13, 26), arrow(52, 31), arrow(47, -9), arrow(43, 8), arrow(58, 23)]
   expect round(tiled(winds, 3, 2), 5).winds
-    == [arrow(-7, -14), arrow(13, 26), arrow(55, 33), arrow(44, -11), arrow(43, 8), arrow(55, 22)]
+    == [
+      arrow(-7, -14),
+      arrow(13, 26),
+      arrow(55, 33),
+      arrow(44, -11),
+      arrow(43, 8),
+      arrow(55, 22),
+    ].map(wind => Sample.of(wind))
 }
 
 test "a wind isn't rounded past nine digits" {

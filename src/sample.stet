@@ -26,3 +26,11 @@ pub inline fn Sample.is_gap(self) -> Bool { @u == missing }
 pub inline fn Sample.wind(self) -> Wind? {
   if @is_gap() { none } else { Wind { u: @u, v: @v } }
 }
+
+// The larger of the changes in the two components. It's only meant for two winds, or two gaps.
+pub inline fn Sample.distance(self, other: Sample) -> Int {
+  claim if @wind() is some(a) and other.wind() is some(b) { result == wind.distance(a, b) }
+  claim if @is_gap() and other.is_gap() { result == 0 }
+
+  max((Int(@u) - Int(other.u)).abs(), (Int(@v) - Int(other.v)).abs())
+}

@@ -32,7 +32,7 @@ spec fn is_file(bytes: [u8], header: Header, bands: [List<u8>]) -> Bool {
     and bytes[magic.size..bytes.size - 4] == header_bytes(header) + bands_from(bands, 0)
 }
 
-spec fn band_holds(header: Header, i: Int, bytes: [u8], winds: [Wind]) -> Bool {
+spec fn band_holds(header: Header, i: Int, bytes: [u8], winds: [Sample]) -> Bool {
   require 0 <= i < header.band_count(), winds.size == header.width * header.height
 
   (start, end) = (header.band_start(i), header.band_start(i + 1))
@@ -40,7 +40,7 @@ spec fn band_holds(header: Header, i: Int, bytes: [u8], winds: [Wind]) -> Bool {
     and end - start <= band.max_winds(bytes)
 }
 
-spec fn all_hold(header: Header, bands: [[u8]], winds: [Wind]) -> Bool {
+spec fn all_hold(header: Header, bands: [[u8]], winds: [Sample]) -> Bool {
   winds.size == header.width * header.height
     and bands.size == header.band_count()
     and every i in 0..bands.size { band_holds(header, i, bands[i], winds) }

@@ -31,7 +31,7 @@ proof fn joins_pair(u: [u8], v: [u8], decimals: Decimals, wind: Wind) {
   require numbers.value_of(u, decimals) == wind.u, numbers.value_of(v, decimals) == wind.v
 
   word = u + [','] + v
-  claim spells_wind(word, decimals, wind), every c in word { not c.is_space() }
+  claim spells_wind(word, decimals, Sample.of(wind)), every c in word { not c.is_space() }
 }
 
 proof fn reads_wind(
@@ -42,7 +42,7 @@ proof fn reads_wind(
   end: Int,
   next: Int,
   decimals: Decimals,
-  wind: Wind,
+  wind: Sample,
 ) {
   require is_at_word(line, start, x), start < comma < end, is_gap(line, end, next)
   require line[comma] == ',', next > end or end == line.size
@@ -50,11 +50,11 @@ proof fn reads_wind(
   require numbers.value_of(line[comma + 1..end], decimals) == wind.v
   claim is_at_word(line, next, x + 1), spells_wind(line.word_list()[x], decimals, wind)
 
-  joins_pair(line[start..comma], line[comma + 1..end], decimals, wind)
+  joins_pair(line[start..comma], line[comma + 1..end], decimals, Wind { u: wind.u, v: wind.v })
   takes_word(line[start..], end - start)
 }
 
-spec fn is_outcome(problem: RowProblem?, line: [u8], decimals: Decimals, row: [Wind]) -> Bool {
+spec fn is_outcome(problem: RowProblem?, line: [u8], decimals: Decimals, row: [Sample]) -> Bool {
   opaque
   if problem is none {
     spells_row(line, decimals, row)
@@ -99,7 +99,7 @@ proof fn finds_wind(line: [u8], x: Int, at: Int, decimals: Decimals, width: Int)
   prove rest.word_list().size > 0
 }
 
-proof fn spelled_row(line: [u8], decimals: Decimals, row: [Wind]) {
+proof fn spelled_row(line: [u8], decimals: Decimals, row: [Sample]) {
   require spells_row(line, decimals, row)
   claim is_row(line, decimals, row.size), line.size + 1 >= 4 * row.size
 
@@ -148,7 +148,7 @@ proof fn spelled_grid(text: [u8], grid: Grid) {
   lines_take_room(trimmed_end(text), 1, 4 * grid.width)
 }
 
-proof fn same_rows(line: [u8], decimals: Decimals, a: [Wind], b: [Wind]) {
+proof fn same_rows(line: [u8], decimals: Decimals, a: [Sample], b: [Sample]) {
   require spells_row(line, decimals, a), spells_row(line, decimals, b)
   claim a == b
 }

@@ -10,7 +10,8 @@ spec fn header_text(grid: Grid) -> [u8] {
     + signed_decimal(grid.decimals)
 }
 
-spec fn wind_text(wind: Wind, decimals: Decimals) -> [u8] {
+spec fn wind_text(sample: Sample, decimals: Decimals) -> [u8] {
+  wind = sample.wind() else return gap_text
   numbers.numeral(wind.u, decimals) + [','] + numbers.numeral(wind.v, decimals)
 }
 
@@ -58,15 +59,17 @@ proof fn header_is_spelled(grid: Grid) {
   prove header_text(grid) == "wind" + [' '] + (width + [' '] + (height + [' '] + decimals))
 }
 
-proof fn wind_is_spelled(wind: Wind, decimals: Decimals) {
-  claim is_word(wind_text(wind, decimals)), spells_wind(wind_text(wind, decimals), decimals, wind)
+proof fn wind_is_spelled(sample: Sample, decimals: Decimals) {
+  claim is_word(wind_text(sample, decimals)),
+    spells_wind(wind_text(sample, decimals), decimals, sample)
 
+  wind = sample.wind() else return
   numbers.numeral_reads_back(wind.u, decimals)
   joins_pair(numbers.numeral(wind.u, decimals), numbers.numeral(wind.v, decimals), decimals, wind)
 }
 
 // The row from x on, without its line ending.
-spec fn row_text(row: [Wind], x: Int, decimals: Decimals) -> [u8] {
+spec fn row_text(row: [Sample], x: Int, decimals: Decimals) -> [u8] {
   require 0 <= x < row.size
   decreases row.size - x
 
@@ -74,7 +77,7 @@ spec fn row_text(row: [Wind], x: Int, decimals: Decimals) -> [u8] {
   if x + 1 == row.size { word } else { word + [' '] + row_text(row, x + 1, decimals) }
 }
 
-proof fn row_has_words(row: [Wind], x: Int, decimals: Decimals) {
+proof fn row_has_words(row: [Sample], x: Int, decimals: Decimals) {
   require 0 <= x < row.size
   decreases row.size - x
 
@@ -86,7 +89,7 @@ proof fn row_has_words(row: [Wind], x: Int, decimals: Decimals) {
   if x + 1 < row.size { row_has_words(row, x + 1, decimals) }
 }
 
-proof fn row_is_spelled(row: [Wind], decimals: Decimals) {
+proof fn row_is_spelled(row: [Sample], decimals: Decimals) {
   require row.size > 0
   claim is_line(row_text(row, 0, decimals)), spells_row(row_text(row, 0, decimals), decimals, row)
 
