@@ -49,3 +49,13 @@ pub fn stormy(width: Int, height: Int) -> Grid {
 
   Grid { width, height, decimals: 2, winds }
 }
+
+// Each # is a gap. `flow` is given a place's column and row.
+pub fn drawn(rows: [Str], flow: fn(Int, Int) -> Wind) -> Grid {
+  width = rows[0].size
+  places: List<Wind?> = List.filled_by(width * rows.size, i => {
+    if rows[i / width][i % width] == '#' { none } else { flow(i % width, i / width) }
+  })
+
+  tiled_with_gaps(places, width, rows.size)
+}

@@ -1,15 +1,10 @@
-import ./helpers { arrow, tiled_with_gaps }
-import ./wind { Wind }
+import ./helpers { arrow, drawn, tiled_with_gaps }
 
-// Each # is a gap.
-fn drawn(rows: [Str]) -> Grid {
-  places: List<Wind?> = rows.join("").bytes.map(c => if c == '#' { none } else { arrow(1, 0) })
-  tiled_with_gaps(places, rows[0].size, rows.size)
-}
+fn westerly(rows: [Str]) -> Grid { drawn(rows, (_, _) => arrow(1, 0)) }
 
 // Draws each gap as the number of its hole.
 fn numbered(rows: [Str]) -> List<Text> {
-  grid = drawn(rows)
+  grid = westerly(rows)
   holes = find(grid)
   List.filled_by(grid.height, y => {
     List
@@ -30,7 +25,7 @@ test "holes are counted in reading order, though their arms meet later" {
 }
 
 test "a hole's box may begin west of its first gap" {
-  grid = drawn([".......", "...#.#.", ".###...", "..#....", "......."])
+  grid = westerly([".......", "...#.#.", ".###...", "..#....", "......."])
   expect find(grid).bounds(grid) == [
     Bounds { west: 1, north: 1, east: 3, south: 3 },
     Bounds { west: 5, north: 1, east: 5, south: 1 },
