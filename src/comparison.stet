@@ -1,23 +1,25 @@
-// Compares the calm points of two grids, triangle by triangle.
+// Compares the calm points of two grids, triangle by triangle and hole by hole.
 import parallel
 import ./centers { Corners, Half, Kind, Triangle }
 import ./grid { Grid, Side }
+import ./hole_comparison { ListedHole }
+import ./holes
 import ./promises { is_on_east_edge, keeps_cell, keeps_cell_types, keeps_centers, keeps_types }
 import ./sample { Sample }
 
 part proofs/comparison
 
-// What became of a triangle that has a calm point in either grid.
+// What became of a triangle or a hole that has a center in either grid.
 pub table Outcome | title: Str {
   kept            | "kept exactly"
-  disturbed       | "disturbed"  // It has the same type, but a corner's wind has changed.
+  disturbed       | "disturbed"  // It has the same type, but a wind around it has changed.
   changed         | "changed in type"
   created         | "created"
   erased          | "erased"
 }
 
 pub data Comparison {
-  // Each count is at the position of its Kind or Outcome.
+  // These count triangles alone. Each count is at the position of its Kind or Outcome.
   kinds_before: [Int; Kind.all.size] = [0; Kind.all.size],
   kinds_after: [Int; Kind.all.size] = [0; Kind.all.size],
   outcomes: [Int; Outcome.all.size] = [0; Outcome.all.size],
@@ -26,15 +28,39 @@ pub data Comparison {
   // Every triangle that was counted, in order. Flat calms that were kept are left out, since a calm
   // sea may have millions.
   triangles: List<Triangle> = [],
+
+  holes: List<ListedHole> = [],
+  missing: Size = 0,
+}
+
+// Counts both triangles and holes.
+pub fn Comparison.count(self, outcome: Outcome) -> Int {
+  proved require @has_room()
+
+  @outcomes[Int(outcome)] + @holes.count(hole => hole.outcome() == outcome)
 }
 
 pub fn Comparison.keeps_every_center(self) -> Bool {
+  @keeps_every_triangle() and @holes.all(hole => hole.outcome() is :kept)
+}
+
+fn Comparison.keeps_every_triangle(self) -> Bool {
   Outcome.all.all(outcome => outcome is :kept or @outcomes[Int(outcome)] == 0)
+}
+
+pub fn compare(before: Grid, after: Grid) -> Comparison {
+  require before.width == after.width, before.height == after.height
+
+  var found = compare_triangles(before, after)
+  gaps = holes.find(before)
+  found.holes = hole_comparison.compare(before, after, gaps)
+  found.missing = gaps.missing
+  found
 }
 
 const parallel_parts = 64
 
-pub fn compare(before: Grid, after: Grid) -> Comparison {
+fn compare_triangles(before: Grid, after: Grid) -> Comparison {
   require before.width == after.width, before.height == after.height
 
   // Its counts and its list are those of all the triangles, though it skips most of them.
@@ -42,8 +68,8 @@ pub fn compare(before: Grid, after: Grid) -> Comparison {
   claim is_largest_error(result.largest_error, before.winds, after.winds, 0, before.winds.size)
 
   // It neither misses a broken promise nor raises a false alarm.
-  claim result.keeps_every_center() == keeps_centers(before.winds, after.winds, 0, before.width)
-  claim if result.keeps_every_center() { keeps_types(before, after) }
+  claim result.keeps_every_triangle() == keeps_centers(before.winds, after.winds, 0, before.width)
+  claim if result.keeps_every_triangle() { keeps_types(before, after) }
   claim result.fits(before)
   claim never panics
   claim terminates

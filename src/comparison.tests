@@ -1,4 +1,4 @@
-import ./helpers { Breeze, Small, arrow, tiled, tiled_with_gaps }
+import ./helpers { Breeze, Small, arrow, drawn, tiled, tiled_with_gaps }
 import ./wind { Wind }
 
 fn cell(northwest: Wind, northeast: Wind, southwest: Wind, southeast: Wind) -> Grid {
@@ -7,7 +7,7 @@ fn cell(northwest: Wind, northeast: Wind, southwest: Wind, southeast: Wind) -> G
 
 fn outcomes(before: Grid, after: Grid) -> List<Outcome> {
   found = compare(before, after)
-  Outcome.all.flat_map(outcome => List.filled(found.outcomes[Int(outcome)], outcome))
+  Outcome.all.flat_map(outcome => List.filled(found.count(outcome), outcome))
 }
 
 test "each outcome is told apart" {
@@ -40,6 +40,29 @@ test "a triangle with a missing corner has no calm point, even if another is 0,0
   half = tiled_with_gaps([calm, none, calm, calm], 2, 2)
   expect outcomes(cut, cut) == []
   expect outcomes(half, half) == [:kept]
+}
+
+test "each outcome of a hole is told apart" {
+  eye = ["...", ".#.", "..."]
+  storm = drawn(eye, (x, y) => arrow(y - 1, x - 1))
+  stronger = drawn(eye, (x, y) => arrow(2 * (y - 1), x - 1))
+  saddle = drawn(eye, (x, y) => arrow(x - 1, y - 1))
+  steady = drawn(eye, (_, _) => arrow(1, 0))
+  expect outcomes(storm, storm) == [:kept]
+  expect outcomes(storm, stronger) == [:disturbed]
+  expect outcomes(storm, saddle) == [:changed]
+  expect outcomes(steady, storm) == [:created]
+  expect outcomes(storm, steady) == [:erased]
+  expect outcomes(steady, drawn(eye, (_, _) => arrow(2, 1))) == []
+
+  expect compare(storm, storm).keeps_every_center()
+  expect not compare(storm, each(stronger, saddle, steady)).keeps_every_center()
+  expect not compare(steady, storm).keeps_every_center()
+}
+
+test "gaps are counted, and add nothing to the largest error" {
+  gaps = tiled_with_gaps([none], 3, 4)
+  expect compare(gaps, gaps) == Comparison { missing: 12 }
 }
 
 test "skipping cells and sharing out rows changes nothing" (

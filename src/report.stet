@@ -2,7 +2,9 @@
 import ./centers { Kind, Triangle }
 import ./comparison { Comparison, Outcome }
 import ./grid { Grid }
+import ./holes { Bounds }
 import ./numbers
+import ./rims { Reading }
 
 pub fn write<E>(found: Comparison, before: Grid, after: Grid, add: fn([u8]) fails E) {
   proved require found.fits(before), found.fits(after)
@@ -12,8 +14,15 @@ pub fn write<E>(found: Comparison, before: Grid, after: Grid, add: fn([u8]) fail
     add("{name}: {describe(triangle, before)} -> {describe(triangle, after)}\n")
   }
 
-  if not found.triangles.is_empty() { add("\n") }
+  for hole in found.holes {
+    Bounds { west, north, east, south } = hole.bounds
+    name = "hole {west},{north} to {east},{south}"
+    add("{name}: {describe_hole(hole.before)} -> {describe_hole(hole.after)}\n")
+  }
+
+  if not found.triangles.is_empty() or not found.holes.is_empty() { add("\n") }
   add(totals(found))
+  if found.missing > 0 { add("missing winds: {found.missing}\n") }
   add("largest error: {numbers.to_text(found.largest_error, before.decimals)}\n")
 }
 
@@ -34,6 +43,14 @@ fn describe(triangle: Triangle, grid: Grid) -> Text {
   "{kind.title} at {place.x.to_fixed(3)},{place.y.to_fixed(3)}{border}"
 }
 
+fn describe_hole(reading: Reading) -> Text {
+  match reading {
+    :nothing => "nothing"
+    :borderline => "borderline"
+    :index(turns) => "index {turns}"
+  }
+}
+
 fn totals(found: Comparison) -> Text {
   proved require found.has_room()
 
@@ -44,7 +61,7 @@ fn totals(found: Comparison) -> Text {
   }
 
   text.add(table_row("any calm point", "{found.kinds_before.sum()}", "{found.kinds_after.sum()}"))
-  outcomes = Outcome.all.map(outcome => "{found.outcomes[Int(outcome)]} {outcome.title}")
+  outcomes = Outcome.all.map(outcome => "{found.count(outcome)} {outcome.title}")
   "{text}\n{outcomes.join(", ")}\n"
 }
 

@@ -42,8 +42,6 @@ data Tally { is_on_edge: Bool = false, is_calm: Bool = false, turns: Int = 0 }
 
 // Returns a reading for each hole.
 pub fn readings(grid: Grid, holes: Holes) -> List<Reading> {
-  if holes.count() == 0 { return [] }
-
   var tallies = List.filled(holes.count(), Tally {})
   for place in 0..grid.winds.size {
     hole = holes.at(place) else continue
@@ -70,8 +68,6 @@ fn Tally.reading(self) -> Reading {
 
 // Returns whether any wind has changed on each hole's rim.
 pub fn changes(before: Grid, after: Grid, holes: Holes) -> List<Bool> {
-  if holes.count() == 0 { return [] }
-
   var changed = List.filled(holes.count(), false)
   for place in 0..before.winds.size {
     hole = holes.at(place) else continue

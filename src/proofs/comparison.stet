@@ -161,12 +161,12 @@ spec fn count_broken(pairs: [Pair]) -> Int { pairs.count(pair => not pair.is_int
 
 proof fn verdict_is_right(found: Comparison, before: Grid, after: Grid) {
   require found.covers(before, after, 0, before.height)
-  claim found.keeps_every_center() == keeps_centers(before.winds, after.winds, 0, before.width)
-  claim if found.keeps_every_center() { keeps_types(before, after) }
+  claim found.keeps_every_triangle() == keeps_centers(before.winds, after.winds, 0, before.width)
+  claim if found.keeps_every_triangle() { keeps_types(before, after) }
 
   verdict_counts_the_broken(found, pairs_in_rows(before, after, 0, before.height))
   intact_rows(before, after, before.height)
-  if found.keeps_every_center() {
+  if found.keeps_every_triangle() {
     prove every i in 0..before.winds.size - before.width - 1 {
       if not is_on_east_edge(i, before.width) {
         keeps_cell(before.winds, after.winds, i, before.width)
@@ -191,7 +191,7 @@ proof fn verdict_is_right(found: Comparison, before: Grid, after: Grid) {
 
 proof fn verdict_counts_the_broken(found: Comparison, pairs: [Pair]) {
   require found.describes(pairs)
-  claim found.keeps_every_center() == (count_broken(pairs) == 0)
+  claim found.keeps_every_triangle() == (count_broken(pairs) == 0)
 
   broken_outcomes(pairs)
 }
