@@ -1,3 +1,5 @@
+import parallel
+import ./promises { keeps_gaps }
 import ./sample { Sample }
 
 // A packed file holds each side in 32 bits.
@@ -19,4 +21,27 @@ pub fn Grid.row(self, y: Int) -> [Sample] {
 
 pub fn Grid.has_shape_of(self, other: Grid) -> Bool {
   @width == other.width and @height == other.height and @decimals == other.decimals
+}
+
+// Returns the column and the row of the first place where one grid has a gap and the other a wind.
+pub fn Grid.first_unshared_gap(self, other: Grid) -> (Int, Int)? {
+  require @width == other.width, @height == other.height
+  claim (result is none) == keeps_gaps(@winds, other.winds)
+
+  columns = parallel.filled_by(@height, y => first_unshared(@row(y), other.row(y)))
+  for y, column in columns {
+    if column is some(x) { return (x, y) }
+  }
+
+  none
+}
+
+fn first_unshared(a: [Sample], b: [Sample]) -> Int? {
+  require a.size == b.size
+
+  for x in 0..a.size {
+    if a[x].is_gap() != b[x].is_gap() { return x }
+  }
+
+  none
 }

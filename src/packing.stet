@@ -30,6 +30,7 @@ pub fn pack(grid: Grid, max_error: MaxError) -> Packing {
   }
 
   if not decoded.has_shape_of(grid) { panic("packing changed the grid's size or decimals") }
+  if grid.first_unshared_gap(decoded) is not none { panic("packing moved a gap") }
   found = comparison.compare(grid, decoded)
   if not found.keeps_every_center() { panic("packing changed a center") }
   if found.largest_error > max_error { panic("packing broke the error limit") }

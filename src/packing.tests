@@ -1,13 +1,13 @@
-import ./helpers { Small, stormy, tiled }
+import ./helpers { Small, stormy, tiled_with_gaps }
 import ./wind { Wind }
 
 test "any grid passes the final check" (
-  winds: List<Wind>,
+  winds: List<Wind?>,
   width: Small,
   height: Small,
   max_error: MaxError,
 ) {
-  grid = tiled(winds, width, height)
+  grid = tiled_with_gaps(winds, width, height)
   packing = pack(grid, max_error)
   expect packed.decode(packing.bytes) == packing.decoded
   expect packing.decoded == rounding.round(grid, max_error)

@@ -42,13 +42,37 @@ data Tally { is_on_edge: Bool = false, is_calm: Bool = false, turns: Int = 0 }
 
 // Returns a reading for each hole.
 pub fn readings(grid: Grid, holes: Holes) -> List<Reading> {
+  tally_holes(grid, holes).map(tally => tally.reading())
+}
+
+// What packing has to keep of a hole's rim.
+pub type Care =
+  | nothing  // The hole is on the grid's edge, and can't come to hide a center.
+  | turns    // It hides no center, and mustn't gain one.
+  | winds    // It hides a center.
+
+// Returns the care that each gap's hole needs, by the gap's place.
+pub fn cares(grid: Grid, holes: Holes) -> List<Care> {
+  var needed = List.filled(grid.winds.size, Care.nothing)
+  if holes.count() == 0 { return needed }
+
+  tallies = tally_holes(grid, holes)
+  for place in 0..grid.winds.size {
+    hole = holes.at(place) else continue
+    needed[place] = tallies[hole].care()
+  }
+
+  needed
+}
+
+fn tally_holes(grid: Grid, holes: Holes) -> List<Tally> {
   var tallies = List.filled(holes.count(), Tally {})
   for place in 0..grid.winds.size {
     hole = holes.at(place) else continue
     tallies[hole].add_gap(grid, place)
   }
 
-  tallies.map(tally => tally.reading())
+  tallies
 }
 
 inline fn Tally.add_gap(edit self, grid: Grid, gap: Size) {
@@ -64,6 +88,10 @@ fn Tally.reading(self) -> Reading {
   if @is_on_edge { return :nothing }
   if @is_calm { return :borderline }
   if @turns == 0 { :nothing } else { :index(@turns) }
+}
+
+fn Tally.care(self) -> Care {
+  if @is_on_edge { :nothing } else if @reading().hides_center() { :winds } else { :turns }
 }
 
 // Returns whether any wind has changed on each hole's rim.

@@ -1,11 +1,13 @@
-// Rounds every wind as coarsely as the error limit and its six triangles allow. This is the only
-// step that loses anything.
+// Rounds every wind as coarsely as the error limit and its six triangles allow, including those
+// that put it on a hole's rim. This is the only step that loses anything.
 //
 // Winds are rounded in place, one at a time. So each one's leeway is measured against what its
 // neighbors are now, and it may use all of it.
 import ./grid { Grid, Side }
+import ./holes
 import ./leeway { leeway }
 import ./promises { is_within, keeps_centers, keeps_gaps }
+import ./rims { Care }
 import ./sample { Sample, missing }
 import ./steps { MaxError, nearest_count, step_at }
 import ./wind { Component, Wind, distance }
@@ -32,6 +34,7 @@ fn round_in_stretches(grid: Grid, max_error: MaxError, stretch: Int) -> Grid {
 
   // A wind's neighbors are no further than this from it in the list.
   reach = grid.width + 1
+  cares = rims.cares(grid, holes.find(grid))
 
   // Each core leaves the ends of its stretch alone, so that no two of them share a triangle.
   var winds = copy grid.winds
@@ -40,7 +43,15 @@ fn round_in_stretches(grid: Grid, max_error: MaxError, stretch: Int) -> Grid {
       if i >= start or is_near_an_end(i, winds.size, stretch, reach) { winds[i] == grid.winds[i] }
     }
 
-    round_span(edit part, start, grid.width, reach, part.size - reach, max_error)
+    round_span(
+      edit part,
+      cares[start..start + part.size],
+      start,
+      grid.width,
+      reach,
+      part.size - reach,
+      max_error,
+    )
   })
 
   // The ends are then rounded by one core.
@@ -51,8 +62,8 @@ fn round_in_stretches(grid: Grid, max_error: MaxError, stretch: Int) -> Grid {
 
     start = index * stretch
     end = min(start + stretch, winds.size)
-    round_span(edit winds, 0, grid.width, start, min(start + reach, end), max_error)
-    round_span(edit winds, 0, grid.width, max(start + reach, end - reach), end, max_error)
+    round_span(edit winds, cares, 0, grid.width, start, min(start + reach, end), max_error)
+    round_span(edit winds, cares, 0, grid.width, max(start + reach, end - reach), end, max_error)
   }
 
   Grid { width: grid.width, height: grid.height, decimals: grid.decimals, winds }
@@ -65,17 +76,18 @@ spec fn is_near_an_end(i: Int, size: Int, stretch: Int, reach: Int) -> Bool {
   i % stretch < reach or i % stretch >= stretch - reach or i >= size - reach
 }
 
-// Rounds the winds from `from` up to `to`. `winds` is the part of a grid's list that begins at
-// `start`.
+// Rounds the winds from `from` up to `to`. `winds` and `cares` are the parts of a grid's lists
+// that begin at `start`.
 fn round_span(
   edit winds: [Sample],
+  cares: [Care],
   start: Size,
   width: Side,
   from: Size,
   to: Int,
   max_error: MaxError,
 ) {
-  require to <= winds.size
+  require to <= winds.size, cares.size == winds.size
   claim keeps_gaps(old winds, winds)
   claim keeps_centers(old winds, winds, start, width)
   claim is_within(old winds, winds, max_error)
@@ -90,12 +102,19 @@ fn round_span(
     // No wind moves twice.
     invariant is_within(old winds, winds, max_error)
 
-    round_one(edit winds, start, width, i, max_error)
+    round_one(edit winds, cares, start, width, i, max_error)
   }
 }
 
-inline fn round_one(edit winds: [Sample], start: Size, width: Side, i: Int, max_error: MaxError) {
-  require 0 <= i < winds.size
+inline fn round_one(
+  edit winds: [Sample],
+  cares: [Care],
+  start: Size,
+  width: Side,
+  i: Int,
+  max_error: MaxError,
+) {
+  require 0 <= i < winds.size, cares.size == winds.size
   claim keeps_gaps(old winds, winds)
   claim keeps_centers(old winds, winds, start, width)
   claim winds[i].distance((old winds)[i]) <= max_error
@@ -107,7 +126,13 @@ inline fn round_one(edit winds: [Sample], start: Size, width: Side, i: Int, max_
   room = if is_steady(winds, width, i, max_error) {
     max_error
   } else {
-    min(max_error, room_in_triangles(wind, winds, start, width, i))
+    min(
+      max_error,
+      min(
+        room_in_triangles(wind, winds, start, width, i),
+        room_on_rims(wind, winds, cares, width, i),
+      ),
+    )
   }
 
   winds[i] = Sample.of(round_within(wind, room, max_error))
@@ -164,6 +189,31 @@ inline fn room_between(wind: Wind, b: Sample, c: Sample) -> Int {
     leeway(wind, second, third)
   } else {
     Int.max_value()
+  }
+}
+
+// The least leeway that the wind has on any side of a rim.
+fn room_on_rims(wind: Wind, winds: [Sample], cares: [Care], width: Side, i: Int) -> Int {
+  var room = Int.max_value()
+  for way in 0..6 {
+    gap = i + holes.step(way, width)
+    if not (0 <= gap < winds.size and winds[gap].is_gap()) { continue }
+    for turn in [1, 5] {
+      other = winds.get(i + holes.step((way + turn) % 6, width))?.wind() else continue
+      room = min(room, room_on_side(wind, other, cares[gap]))
+    }
+  }
+
+  room
+}
+
+// If no side of a rim is ever calm as its ends move, the wind makes as many turns around it as
+// before. A side is calm just when a triangle that's squashed onto it is.
+fn room_on_side(wind: Wind, other: Wind, care: Care) -> Int {
+  match care {
+    :nothing => Int.max_value()
+    :turns => leeway(wind, other, other)
+    :winds => 0
   }
 }
 

@@ -1,6 +1,6 @@
 import random
 import ./comparison { compare }
-import ./helpers { Small, arrow, sample_of, stormy, tiled }
+import ./helpers { Small, arrow, drawn, sample_of, stormy, tiled, tiled_with_gaps }
 
 fn expect_faithful(grid: Grid, max_error: MaxError, stretch: Int) {
   found = compare(grid, round_in_stretches(grid, max_error, stretch))
@@ -72,3 +72,55 @@ test "a wind isn't rounded past nine digits" {
 }
 
 test "a limit of 0 changes nothing" { expect round(stormy(9, 9), 0) == stormy(9, 9) }
+
+test "any winds and gaps keep their centers" (
+  winds: List<Wind?>,
+  width: Small,
+  height: Small,
+  max_error: MaxError,
+  stretch: u8,
+) {
+  expect_faithful(tiled_with_gaps(winds, width, height), max_error, Int(stretch) + 1)
+}
+
+test "light winds put no center into a hole, and take none out" (
+  seed: u32,
+  max_error: Small,
+  stretch: u8,
+) {
+  var rng = random.new(seed)
+  (spread, drift, rarity) = (2 + rng.below(40), rng.below(15), 2 + rng.below(8))
+  winds: List<Wind?> = List.filled_by(14 * 14, _ => {
+    if rng.below(rarity) == 0 {
+      none
+    } else {
+      arrow(rng.below(spread) - drift, rng.below(spread) - drift)
+    }
+  })
+
+  expect_faithful(tiled_with_gaps(winds, 14, 14), max_error, Int(stretch) + 1)
+}
+
+// The gaps in the corners leave no whole triangle, so only the hole can hold the winds back.
+const eye: [Str; 3] = ["..#", ".#.", "#.."]
+
+test "the rim of a hole that hides a storm stays exact" {
+  grid = drawn(eye, (x, y) => arrow(703 * (y - 1) + 12, 907 * (x - 1) - 17))
+  expect round(grid, 50) == grid
+}
+
+test "the rim of a hole that hides nothing is rounded, even across due east" {
+  grid = drawn(eye, (x, y) => arrow(1000 + x, 7 * y - 9))
+  expect round(grid, 50) == drawn(eye, (_, _) => arrow(1010, 0))
+}
+
+test "a storm just outside a hole isn't rounded into it" {
+  grid = drawn(eye, (x, y) => arrow(700 * (y - 1), 900 * (x - 1) + 930))
+  expect not compare(grid, plainly_rounded(grid, 50)).keeps_every_center()
+  expect_faithful(grid, 50, 9)
+}
+
+test "a hole on the edge holds no wind back, even with a calm on its rim" {
+  grid = tiled_with_gaps([arrow(-13, -13), arrow(26, 26), none, none], 2, 2)
+  expect round(grid, 5) == tiled_with_gaps([arrow(-11, -11), arrow(22, 22), none, none], 2, 2)
+}
