@@ -1,14 +1,14 @@
 // A grid as text. The first line gives its width, its height and its count of decimals. Each line
-// after that is a row of u,v pairs:
+// after that is a row of u,v pairs, with nan,nan for a missing wind:
 //
 //   wind 3 2 1
 //   1.5,0.0 1.5,-0.2 1.4,-0.4
-//   1.1,0.1 1.0,-0.1 0.9,-0.3
+//   1.1,0.1 nan,nan 0.9,-0.3
 import parallel
 import ./grid { Decimals, Grid, Side }
 import ./numbers
 import ./sample { Sample }
-import ./wind { Wind, max_component }
+import ./wind { Component, Wind, max_component }
 
 part proofs/parsing, proofs/writing
 
@@ -104,6 +104,7 @@ pub fn parse(text: [u8]) -> Grid fails BadLine {
     match problem {
       none => {}
       some(:number(reason)) => fail bad_line(y + 2, reason.message)
+      some(:half_missing) => fail bad_line(y + 2, "a missing wind needs nan for both components")
       some(:layout) => fail bad_line(
         y + 2,
         "expected {width.with_noun("u,v pair", "u,v pairs")}, with spaces between",
@@ -130,8 +131,9 @@ fn parse_header(line: [u8]) -> (Side, Side, Decimals)? {
   )
 }
 
-type RowProblem = number(numbers.Problem) | layout
+type RowProblem = number(numbers.Problem) | layout | half_missing
 type BadRow {}
+type HalfMissing {}
 
 fn row_problem(line: [u8], decimals: Decimals, edit row: [Sample]) -> RowProblem? {
   claim is_outcome(result, line, decimals, row)
@@ -140,6 +142,7 @@ fn row_problem(line: [u8], decimals: Decimals, edit row: [Sample]) -> RowProblem
     return match e {
       numbers.Problem(reason) => :number(reason)
       BadRow(_) => :layout
+      HalfMissing(_) => :half_missing
     }
   }
 
@@ -163,17 +166,38 @@ fn parse_row(line: [u8], decimals: Decimals, edit row: [Sample]) {
     proof finds_wind(line, x, at, decimals, row.size)
     if at == line.size { fail BadRow {} }
     spec start = at
-    u = numbers.read(line, edit at, decimals)
+    u = read_component(line, edit at, decimals)
     spec comma = at
     if line.get(at) != ',' { fail BadRow {} }
     at += 1
-    row[x] = Sample.of(Wind { u, v: numbers.read(line, edit at, decimals) })
+    row[x] = match (u, read_component(line, edit at, decimals)) {
+      (some(east), some(north)) => Sample.of(Wind { u: east, v: north })
+      (none, none) => Sample.gap()
+      else => fail HalfMissing {}
+    }
+
     spec end = at
     if not skip_spaces(line, edit at) and at < line.size { fail BadRow {} }
     proof reads_wind(line, x, start, comma, end, at, decimals, row[x])
   }
 
   if at < line.size { fail BadRow {} }
+}
+
+// Returns none for a nan.
+inline fn read_component(line: [u8], edit at: Size, decimals: Decimals) -> Component? {
+  proved require at <= line.size
+
+  first = at + Int(line.get(at) == '-')
+  if first + 3 <= line.size
+      and line[first] is 'n' | 'N'
+      and line[first + 1] is 'a' | 'A'
+      and line[first + 2] is 'n' | 'N' {
+    at = first + 3
+    return none
+  }
+
+  numbers.read(line, edit at, decimals)
 }
 
 // Returns whether there were any.

@@ -1,4 +1,4 @@
-import ./helpers { Small, arrow, tiled, tiled_with_gaps }
+import ./helpers { Small, arrow, tiled_with_gaps }
 
 fn text_of(grid: Grid, piece_size: Int) -> List<u8> {
   var text = List<u8>()
@@ -24,13 +24,13 @@ test "a gap is written as nan,nan" {
 }
 
 test "reading undoes writing" (
-  winds: List<Wind>,
+  winds: List<Wind?>,
   width: Small,
   height: Small,
   decimals: Decimals,
   piece_size: Small,
 ) {
-  grid = Grid { ..tiled(winds, width, height), decimals }
+  grid = Grid { ..tiled_with_gaps(winds, width, height), decimals }
   expect parse(text_of(grid, piece_size)) == grid
 }
 
@@ -43,7 +43,32 @@ test "a bad first line is refused" {
 test "a bad row is refused, with its line number" {
   row = each("10,10", "1,1 2,2 3,3", "1 1 2 2", "1,1,2,2", "1,1-2,2", "1,1 2,2x", "1e3,1 2,2")
   expect refusal("wind 2 2 0\n1,1 2,2\n{row}\n") == "3: expected 2 u,v pairs, with spaces between"
-  expect refusal("wind 1 1 0\nnan,1\n") == "2: expected a number such as -12.5"
+  expect refusal("wind 1 1 0\ninf,1\n") == "2: expected a number such as -12.5"
+}
+
+test "a nan may be in any case, and have a minus sign" {
+  spellings = ["nan", "NaN", "NAN", "nAn", "-nan", "-NaN"]
+  expect parse("wind 1 1 2\n{each(spellings)},{each(spellings)}\n").winds == [Sample.gap()]
+}
+
+test "a wind with one component missing is refused, with its line number" {
+  expect refusal("wind 1 2 0\nnan,nan\n{each("nan,1", "1,nan", "-NaN,-0")}\n")
+    == "3: a missing wind needs nan for both components"
+}
+
+test "a word that's only like nan,nan is refused" {
+  word = each(
+    "nan",
+    "nan,",
+    "nan,na",
+    "+nan,nan",
+    "--nan,nan",
+    "nan,nan0",
+    "nan.0,nan",
+    "nan,nan,nan",
+    "nan, nan",
+  )
+  expect refusal("wind 1 1 0\n{word}\n").starts_with("2: expected ")
 }
 
 test "a grid that's cut short anywhere is refused" {

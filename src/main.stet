@@ -156,6 +156,10 @@ fn compare(before_path: Path, after_path: Path) -> u8 {
     fail Refused { message: "the grids need the same width, height and decimals" }
   }
 
+  if before.first_unshared_gap(after) is some((x, y)) {
+    fail Refused { message: "the grids need the same gaps, but only one has a wind at {x},{y}" }
+  }
+
   found = comparison.compare(before, after)
   io.with_stdout(add => report.write(found, before, after, add))
   if found.keeps_every_center() { 0 } else { centers_differ }
