@@ -32,7 +32,7 @@ pub fn encode(samples: [Sample], width: Side, max_error: MaxError) -> List<u8> {
   claim never panics
 
   step = step_at(0, max_error)
-  (gaps, winds) = mask.take_out(samples, width, step)
+  mask.Parts { mask: gaps, winds, u_predictor, v_predictor } = mask.take_out(samples, width, step)
   var us = List.filled(winds.size, Component(0)), vs = List.filled(winds.size, Component(0))
   var corrected = List<Int>()
   for i, wind in winds {
@@ -48,7 +48,8 @@ pub fn encode(samples: [Sample], width: Side, max_error: MaxError) -> List<u8> {
   }
 
   prove us == u_counts(winds, step), vs == v_counts(winds, step)
-  (u_bytes, v_bytes) = (plane.encode(us, width), plane.encode(vs, width))
+  u_bytes = plane.encode(us, width, u_predictor)
+  v_bytes = plane.encode(vs, width, v_predictor)
   corrections = encode_corrections(winds, corrected, max_error)
   var bytes = List<u8>()
   cursor.put_length_prefixed(edit bytes, u_bytes)

@@ -1,7 +1,7 @@
 // Takes the gaps out of a band's samples, so that the rest can be coded as plain winds, and puts
 // them back. The mask is a plane with 1 for each gap, or no bytes at all if there are none.
 import ./grid { Side }
-import ./plane
+import ./plane { Predictor }
 import ./range_coder { Damaged }
 import ./sample { Sample }
 import ./steps { Step, nearest_count }
@@ -26,33 +26,51 @@ spec fn flags_of(samples: [Sample]) -> [Component] {
   samples.map(sample => Component(Int(sample.is_gap())))
 }
 
-// Returns the mask, and the winds with one made up for each gap. `step` is the widest step.
-pub simd fn take_out(samples: [Sample], width: Side, step: Step) -> (List<u8>, List<Wind>) {
+// `winds` has one made up for each gap, which costs least if the planes use these predictors.
+pub data Parts {
+  mask: List<u8>,
+  winds: List<Wind>,
+  u_predictor: Predictor? = none,
+  v_predictor: Predictor? = none,
+}
+
+// `step` is the widest step.
+pub simd fn take_out(samples: [Sample], width: Side, step: Step) -> Parts {
   require samples.size % width == 0
-  claim holds(result.0, result.1, samples, width)
+  claim holds(result.mask, result.winds, samples, width)
   claim never panics
 
   var winds = samples.map(sample => sample.wind() else Wind { u: 0, v: 0 })
-  if samples.count(sample => sample.is_gap()) == 0 { return ([], winds) }
+  if samples.count(sample => sample.is_gap()) == 0 { return Parts { mask: [], winds } }
 
   flags = samples.map(sample => Component(Int(sample.is_gap())))
-  make_up_winds(edit winds, flags, width, step)
-  (plane.encode_flags(flags, width), winds)
+  (u_predictor, v_predictor) = make_up_winds(edit winds, flags, width, step)
+
+  // An even average is the one predictor that doesn't expect a stray gap to go on.
+  Parts { mask: plane.encode(flags, width, :noisy), winds, u_predictor, v_predictor }
 }
 
-// Gives each gap the wind that the planes will predict there, which costs least.
-fn make_up_winds(edit winds: [Wind], flags: [Component], width: Side, step: Step) {
-  require flags.size == winds.size, winds.size % width == 0
+// Gives each gap the wind that the planes will predict there.
+fn make_up_winds(
+  edit winds: [Wind],
+  flags: [Component],
+  width: Side,
+  step: Step,
+) -> (Predictor, Predictor) {
+  require flags.size == winds.size
   claim every i in 0..winds.size { flags[i] != 0 or winds[i] == (old winds)[i] }
 
-  us = plane.filled(winds.map(wind => Component(nearest_count(wind.u, step))), flags, width)
-  vs = plane.filled(winds.map(wind => Component(nearest_count(wind.v, step))), flags, width)
+  var us = winds.map(wind => Component(nearest_count(wind.u, step)))
+  var vs = winds.map(wind => Component(nearest_count(wind.v, step)))
+  predictors = (plane.fill(edit us, flags, width), plane.fill(edit vs, flags, width))
   for i, flag in flags {
     if flag == 0 { continue }
     u = Component.of(us[i] * step) else continue
     v = Component.of(vs[i] * step) else continue
     winds[i] = Wind { u, v }
   }
+
+  predictors
 }
 
 pub simd fn put_back(mask: [u8], winds: [Wind], width: Side, edit samples: [Sample]) {

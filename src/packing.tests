@@ -1,4 +1,5 @@
-import ./helpers { Small, stormy, tiled_with_gaps }
+import random
+import ./helpers { Small, arrow, stormy, tiled_with_gaps }
 import ./wind { Wind }
 
 test "any grid passes the final check" (
@@ -16,4 +17,22 @@ test "any grid passes the final check" (
 test "a looser limit gives a smaller file" {
   sizes = [0, 2, 10, 50].map(max_error => pack(stormy(60, 50), max_error).bytes.size)
   for i in 1..sizes.size { expect sizes[i] < sizes[i - 1] }
+}
+
+// A gentle slope from `u` and `v`, with noise of 0.3. It has two decimals.
+fn noisy_field(u: Int, v: Int, slope: Int, percent_missing: Int) -> Grid {
+  var noise = random.new(1), gaps = random.new(2)
+  winds: List<Wind?> = List.filled_by(200 * 200, i => {
+    (x, y) = (i % 200, i / 200)
+    wind = arrow(u + slope * y + noise.below(61) - 30, v + slope * x + noise.below(61) - 30)
+    if gaps.below(100) < percent_missing { none } else { wind }
+  })
+
+  tiled_with_gaps(winds, 200, 200)
+}
+
+test "a field that lacks 5% of its winds packs at most a quarter larger" {
+  (u, v, slope) = each((-840, 350, 0), (-500, -500, 5), (300, -2000, 20), (40, 20, 0))
+  whole = pack(noisy_field(u, v, slope, 0), 50).bytes.size
+  expect 4 * pack(noisy_field(u, v, slope, 5), 50).bytes.size <= 5 * whole
 }

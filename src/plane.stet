@@ -10,13 +10,13 @@ import ./wind { Component, max_component }
 part proofs/plane
 
 // The weights are in eighths. The first rows follow a slope best, and the last even out noise best.
-table Predictor | west: Int | north: Int | northwest: Int | northeast: Int {
-  slope         | 8         | 8          | -8             | 0
-  smooth        | 7         | 5          | -5             | 1
-  mixed         | 5         | 4          | -3             | 2
-  rough         | 4         | 3          | -1             | 2
-  noisy         | 2         | 2          | 2              | 2
-  west_only     | 8         | 0          | 0              | 0
+pub table Predictor | west: Int | north: Int | northwest: Int | northeast: Int {
+  slope             | 8         | 8          | -8             | 0
+  smooth            | 7         | 5          | -5             | 1
+  mixed             | 5         | 4          | -3             | 2
+  rough             | 4         | 3          | -1             | 2
+  noisy             | 2         | 2          | 2              | 2
+  west_only         | 8         | 0          | 0              | 0
 }
 
 // Eight times the prediction.
@@ -163,28 +163,42 @@ inline fn Walk.advance(edit self, guess: Guess, value: Component) {
   (@west_miss, @northwest_miss) = (@misses[0], @misses[0])
 }
 
-// Replaces each value whose flag isn't 0 with its prediction.
-pub fn filled(take values: List<Component>, flags: [Component], width: Side) -> List<Component> {
-  require flags.size == values.size, values.size % width == 0
-  claim result.size == flags.size
-  claim never panics
-
-  // The predictors can only be judged once the flagged values are roughly right.
-  fill_by(edit values, flags, width, :smooth)
-  fill_by(edit values, flags, width, best_predictor(values, width))
-  values
-}
-
-fn fill_by(edit values: [Component], flags: [Component], width: Side, predictor: Predictor) {
+// Replaces each value whose flag isn't 0 with its prediction, and returns the predictor.
+pub fn fill(edit values: [Component], flags: [Component], width: Side) -> Predictor {
   require flags.size == values.size
   claim never panics
 
-  var walk = Walk.new(width, predictor)
+  // A predictor feeds on its own guesses, so each is judged by a whole walk.
+  misses = Predictor.all.map(predictor => fill_by(edit values, flags, width, predictor))
+  best = Predictor.all[misses.find_min_by(total => total) else panic("there are predictors")]
+  _ = fill_by(edit values, flags, width, best)
+  best
+}
+
+// Returns the sum of the squares of its misses, for the values that it left alone.
+simd fn fill_by(
+  edit values: [Component],
+  flags: [Component],
+  width: Side,
+  predictor: Predictor,
+) -> F64 {
+  require flags.size == values.size
+  claim never panics
+
+  var walk = Walk.new(width, predictor), total = 0.0
   for i, flag in flags {
     guess = walk.guess()
-    if flag != 0 and Component.of(guess.nearest) is some(predicted) { values[i] = predicted }
+    if flag == 0 {
+      miss = F64(8 * Int(values[i]) - guess.eighths)
+      total += miss * miss
+    } else if Component.of(guess.nearest) is some(predicted) {
+      values[i] = predicted
+    }
+
     walk.advance(guess, values[i])
   }
+
+  total
 }
 
 // Whether `bytes` are these values, coded with one predictor or another.
@@ -193,30 +207,15 @@ pub spec fn holds(bytes: [u8], values: [Component], width: Side) -> Bool {
   any predictor: Predictor { holds_by(bytes, values, width, predictor) }
 }
 
-pub simd fn encode(values: [Component], width: Side) -> List<u8> {
+// If it isn't given a predictor, it picks the best.
+pub simd fn encode(values: [Component], width: Side, chosen: Predictor? = none) -> List<u8> {
   require values.size % width == 0
   claim holds(result, values, width)
   claim values.size <= max_symbols_per_byte * result.size
   claim never panics
 
-  encode_by(values, width, best_predictor(values, width))
-}
-
-// For zeros and ones. An even average is the one predictor that doesn't expect a stray 1 to repeat.
-pub fn encode_flags(flags: [Component], width: Side) -> List<u8> {
-  claim holds(result, flags, width)
-  claim flags.size <= max_symbols_per_byte * result.size
-  claim never panics
-
-  encode_by(flags, width, :noisy)
-}
-
-simd fn encode_by(values: [Component], width: Side, predictor: Predictor) -> List<u8> {
-  claim holds(result, values, width)
-  claim values.size <= max_symbols_per_byte * result.size
-  claim never panics
-
   var encoder = Encoder.new(), models = [Model.new(); contexts], large = Model.new()
+  predictor = chosen else best_predictor(values, width)
   encoder.put_bits(Int(predictor), 8)
   var walk = Walk.new(width, predictor)
   for i, value in values {
