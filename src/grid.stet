@@ -36,8 +36,13 @@ pub fn Grid.first_unshared_gap(self, other: Grid) -> (Int, Int)? {
   none
 }
 
-fn first_unshared(a: [Sample], b: [Sample]) -> Int? {
+simd fn first_unshared(a: [Sample], b: [Sample]) -> Int? {
   require a.size == b.size
+
+  // A loop that can't stop early runs in vectors, and nearly every row ends here.
+  var unshared = 0
+  for x in 0..a.size { unshared += Int(a[x].is_gap() != b[x].is_gap()) }
+  if unshared == 0 { return none }
 
   for x in 0..a.size {
     if a[x].is_gap() != b[x].is_gap() { return x }

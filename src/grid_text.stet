@@ -188,16 +188,21 @@ fn parse_row(line: [u8], decimals: Decimals, edit row: [Sample]) {
 inline fn read_component(line: [u8], edit at: Size, decimals: Decimals) -> Component? {
   proved require at <= line.size
 
-  first = at + Int(line.get(at) == '-')
-  if first + 3 <= line.size
-      and line[first] is 'n' | 'N'
-      and line[first + 1] is 'a' | 'A'
-      and line[first + 2] is 'n' | 'N' {
-    at = first + 3
+  // Trying the number first keeps a grid without gaps from paying for them.
+  start = at
+  numbers.read(line, edit at, decimals) catch problem {
+    at = end_of_nan(line, start) else fail problem
     return none
   }
+}
 
-  numbers.read(line, edit at, decimals)
+fn end_of_nan(line: [u8], start: Size) -> Size? {
+  first = start + Int(line.get(start) == '-')
+  is_there = first + 3 <= line.size
+    and line[first] is 'n' | 'N'
+    and line[first + 1] is 'a' | 'A'
+    and line[first + 2] is 'n' | 'N'
+  if is_there { first + 3 } else { none }
 }
 
 // Returns whether there were any.

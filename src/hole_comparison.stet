@@ -1,4 +1,5 @@
 // Compares what the holes of two grids hide. The grids have the same gaps.
+import parallel
 import ./comparison { Outcome }
 import ./grid { Grid }
 import ./holes { Bounds, Holes }
@@ -17,10 +18,12 @@ pub fn ListedHole.outcome(self) -> Outcome {
 pub fn compare(before: Grid, after: Grid, holes: Holes) -> List<ListedHole> {
   if holes.count() == 0 { return [] }
 
-  (were, are) = (rims.readings(before, holes), rims.readings(after, holes))
-  changes = rims.changes(before, after, holes)
+  (were, are) =
+    parallel.both_complete(() => rims.readings(before, holes), () => rims.readings(after, holes))
+  (changes, boxes) =
+    parallel.both_complete(() => rims.changes(before, after, holes), () => holes.bounds(before))
   var listed = List<ListedHole>()
-  for hole, bounds in holes.bounds(before) {
+  for hole, bounds in boxes {
     if were[hole].hides_center() or are[hole].hides_center() {
       listed.push(ListedHole {
         bounds,
