@@ -27,9 +27,19 @@ pub fn Grid.has_shape_of(self, other: Grid) -> Bool {
 pub fn Grid.first_unshared_gap(self, other: Grid) -> (Int, Int)? {
   require @width == other.width, @height == other.height
   claim (result is none) == keeps_gaps(@winds, other.winds)
+  claim if result is some((x, y)) {
+    0 <= x < @width
+      and 0 <= y < @height
+      and @row(y)[x].is_gap() != other.row(y)[x].is_gap()
+      and keeps_gaps(@winds[..y * @width + x], other.winds[..y * @width + x])
+  }
+
+  claim never panics
 
   columns = parallel.filled_by(@height, y => first_unshared(@row(y), other.row(y)))
   for y, column in columns {
+    invariant keeps_gaps(@winds[..y * @width], other.winds[..y * @width])
+
     if column is some(x) { return (x, y) }
   }
 
@@ -38,10 +48,22 @@ pub fn Grid.first_unshared_gap(self, other: Grid) -> (Int, Int)? {
 
 simd fn first_unshared(a: [Sample], b: [Sample]) -> Int? {
   require a.size == b.size
+  claim if result is some(x) {
+    0 <= x < a.size and a[x].is_gap() != b[x].is_gap() and keeps_gaps(a[..x], b[..x])
+  } else {
+    keeps_gaps(a, b)
+  }
+
+  claim never panics
 
   // A loop that can't stop early runs in vectors, and nearly every row ends here.
   var unshared = 0
-  for x in 0..a.size { unshared += Int(a[x].is_gap() != b[x].is_gap()) }
+  for x in 0..a.size {
+    invariant 0 <= unshared <= x, unshared > 0 or keeps_gaps(a[..x], b[..x])
+
+    unshared += Int(a[x].is_gap() != b[x].is_gap())
+  }
+
   if unshared == 0 { return none }
 
   for x in 0..a.size {

@@ -49,8 +49,12 @@ spec fn spells_row(line: [u8], decimals: Decimals, row: [Sample]) -> Bool {
 spec fn spells_wind(word: [u8], decimals: Decimals, sample: Sample) -> Bool {
   opaque
   (u, v) = word.cut(',')
-  wind = sample.wind() else return is_nan(u) and is_nan(v else [])
-  numbers.value_of(u, decimals) == wind.u and numbers.value_of(v else [], decimals) == wind.v
+  spells_component(u, decimals, sample.wind()?.u)
+    and spells_component(v else [], decimals, sample.wind()?.v)
+}
+
+spec fn spells_component(word: [u8], decimals: Decimals, component: Component?) -> Bool {
+  if component is some(value) { numbers.value_of(word, decimals) == value } else { is_nan(word) }
 }
 
 spec fn is_nan(word: [u8]) -> Bool {
@@ -170,7 +174,10 @@ fn parse_row(line: [u8], decimals: Decimals, edit row: [Sample]) {
     spec comma = at
     if line.get(at) != ',' { fail BadRow {} }
     at += 1
-    row[x] = match (u, read_component(line, edit at, decimals)) {
+    v = read_component(line, edit at, decimals)
+    proof nan_is_not_a_number(line[start..comma], decimals)
+    proof nan_is_not_a_number(line[comma + 1..at], decimals)
+    row[x] = match (u, v) {
       (some(east), some(north)) => Sample.of(Wind { u: east, v: north })
       (none, none) => Sample.gap()
       else => fail HalfMissing {}
@@ -187,9 +194,19 @@ fn parse_row(line: [u8], decimals: Decimals, edit row: [Sample]) {
 // Returns none for a nan.
 inline fn read_component(line: [u8], edit at: Size, decimals: Decimals) -> Component? {
   proved require at <= line.size
+  claim if succeeds {
+    old at < at <= line.size and spells_component(line[old at..at], decimals, result)
+  }
+
+  claim every end in old at..line.size + 1 {
+    if has_component(line, old at, end, decimals) { succeeds and at == end }
+  }
+
+  claim never panics
 
   // Trying the number first keeps a grid without gaps from paying for them.
   start = at
+  proof nans_are_not_numbers(line, start, decimals)
   numbers.read(line, edit at, decimals) catch problem {
     at = end_of_nan(line, start) else fail problem
     return none

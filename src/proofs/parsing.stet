@@ -27,11 +27,17 @@ proof fn begins_row(line: [u8], at: Int) {
   claim is_at_word(line, at, 0)
 }
 
-proof fn joins_pair(u: [u8], v: [u8], decimals: Decimals, wind: Wind) {
-  require numbers.value_of(u, decimals) == wind.u, numbers.value_of(v, decimals) == wind.v
+proof fn joins_pair(u: [u8], v: [u8], decimals: Decimals, sample: Sample) {
+  require spells_component(u, decimals, sample.wind()?.u),
+    spells_component(v, decimals, sample.wind()?.v)
 
   word = u + [','] + v
-  claim spells_wind(word, decimals, Sample.of(wind)), every c in word { not c.is_space() }
+  claim spells_wind(word, decimals, sample), every c in word { not c.is_space() }
+
+  if not sample.is_gap() {
+    numbers.has_only_number_bytes(u, decimals)
+    numbers.has_only_number_bytes(v, decimals)
+  }
 }
 
 proof fn reads_wind(
@@ -42,15 +48,15 @@ proof fn reads_wind(
   end: Int,
   next: Int,
   decimals: Decimals,
-  wind: Sample,
+  sample: Sample,
 ) {
   require is_at_word(line, start, x), start < comma < end, is_gap(line, end, next)
   require line[comma] == ',', next > end or end == line.size
-  require numbers.value_of(line[start..comma], decimals) == wind.u
-  require numbers.value_of(line[comma + 1..end], decimals) == wind.v
-  claim is_at_word(line, next, x + 1), spells_wind(line.word_list()[x], decimals, wind)
+  require spells_component(line[start..comma], decimals, sample.wind()?.u)
+  require spells_component(line[comma + 1..end], decimals, sample.wind()?.v)
+  claim is_at_word(line, next, x + 1), spells_wind(line.word_list()[x], decimals, sample)
 
-  joins_pair(line[start..comma], line[comma + 1..end], decimals, Wind { u: wind.u, v: wind.v })
+  joins_pair(line[start..comma], line[comma + 1..end], decimals, sample)
   takes_word(line[start..], end - start)
 }
 
@@ -70,8 +76,36 @@ spec fn is_component(word: [u8], decimals: Decimals) -> Bool {
 
 spec fn is_wind(word: [u8], decimals: Decimals) -> Bool {
   word.find(',') is some(comma)
-    and is_component(word[..comma], decimals)
-    and is_component(word[comma + 1..], decimals)
+    and ((is_component(word[..comma], decimals) and is_component(word[comma + 1..], decimals))
+      or (is_nan(word[..comma]) and is_nan(word[comma + 1..])))
+}
+
+// Whether `read_component` would go from `start` to `end`.
+spec fn has_component(line: [u8], start: Int, end: Int, decimals: Decimals) -> Bool {
+  0 <= start <= end <= line.size
+    and (numbers.has_component(line, start, end, decimals) or is_nan(line[start..end]))
+}
+
+proof fn nan_is_not_a_number(word: [u8], decimals: Decimals) {
+  claim not is_nan(word) or numbers.value_of(word, decimals) is none
+
+  if numbers.value_of(word, decimals) is not none { numbers.has_only_number_bytes(word, decimals) }
+}
+
+// No number begins where a nan does.
+proof fn nans_are_not_numbers(line: [u8], start: Int, decimals: Decimals) {
+  require 0 <= start <= line.size
+  claim every end in start..line.size + 1 {
+    every stop in start..line.size + 1 {
+      if is_nan(line[start..end]) { numbers.value_of(line[start..stop], decimals) is none }
+    }
+  } by {
+    if numbers.value_of(line[start..stop], decimals) is not none {
+      numbers.has_only_number_bytes(line[start..stop], decimals)
+    }
+
+    unfold numbers.value_of(line[start..stop], decimals)
+  }
 }
 
 spec fn is_row(line: [u8], decimals: Decimals, width: Int) -> Bool {
@@ -87,16 +121,19 @@ proof fn finds_wind(line: [u8], x: Int, at: Int, decimals: Decimals, width: Int)
   end = at + line[at..].word_end(0)
   comma = at + line[at..end].find_or_end(',')
   claim if is_row(line, decimals, width) {
-    numbers.has_component(line, at, comma, decimals)
+    has_component(line, at, comma, decimals)
       and comma < end
       and line[comma] == ','
-      and numbers.has_component(line, comma + 1, end, decimals)
+      and has_component(line, comma + 1, end, decimals)
+      and is_nan(line[at..comma]) == is_nan(line[comma + 1..end])
       and (end == line.size or line[end] is ' ' | '\t')
   }
 
   if not is_row(line, decimals, width) { return }
   rest = line[at..]
   prove rest.word_list().size > 0
+  nan_is_not_a_number(line[at..comma], decimals)
+  nan_is_not_a_number(line[comma + 1..end], decimals)
 }
 
 proof fn spelled_row(line: [u8], decimals: Decimals, row: [Sample]) {
@@ -148,9 +185,20 @@ proof fn spelled_grid(text: [u8], grid: Grid) {
   lines_take_room(trimmed_end(text), 1, 4 * grid.width)
 }
 
+proof fn same_samples(word: [u8], decimals: Decimals, a: Sample, b: Sample) {
+  require spells_wind(word, decimals, a), spells_wind(word, decimals, b)
+  claim a == b
+
+  nan_is_not_a_number(word.cut(',').0, decimals)
+}
+
 proof fn same_rows(line: [u8], decimals: Decimals, a: [Sample], b: [Sample]) {
   require spells_row(line, decimals, a), spells_row(line, decimals, b)
   claim a == b
+
+  prove every x in 0..a.size { a[x] == b[x] } by {
+    same_samples(line.word_list()[x], decimals, a[x], b[x])
+  }
 }
 
 proof fn same_grids(text: [u8], a: Grid, b: Grid) {

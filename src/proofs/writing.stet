@@ -63,9 +63,9 @@ proof fn wind_is_spelled(sample: Sample, decimals: Decimals) {
   claim is_word(wind_text(sample, decimals)),
     spells_wind(wind_text(sample, decimals), decimals, sample)
 
-  wind = sample.wind() else return
+  wind = sample.wind() else return joins_pair("nan", "nan", decimals, sample)
   numbers.numeral_reads_back(wind.u, decimals)
-  joins_pair(numbers.numeral(wind.u, decimals), numbers.numeral(wind.v, decimals), decimals, wind)
+  joins_pair(numbers.numeral(wind.u, decimals), numbers.numeral(wind.v, decimals), decimals, sample)
 }
 
 // The row from x on, without its line ending.
