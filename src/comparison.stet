@@ -4,7 +4,10 @@ import ./centers { Corners, Half, Kind, Triangle }
 import ./grid { Grid, Side }
 import ./hole_comparison { ListedHole }
 import ./holes
-import ./promises { is_on_east_edge, keeps_cell, keeps_cell_types, keeps_centers, keeps_types }
+import ./promises {
+  is_on_east_edge, keeps_cell, keeps_cell_types, keeps_centers, keeps_every_center, keeps_gaps,
+  keeps_types,
+}
 import ./sample { Sample }
 
 part proofs/comparison
@@ -50,9 +53,30 @@ fn Comparison.keeps_every_triangle(self) -> Bool {
 
 pub fn compare(before: Grid, after: Grid) -> Comparison {
   require before.width == after.width, before.height == after.height
+  proved require keeps_gaps(before.winds, after.winds)
+
+  // Its counts and its lists are those of all the triangles and holes, though it skips most cells.
+  claim result.describes(pairs_in_rows(before, after, 0, before.height))
+  claim hole_comparison.lists(
+    result.holes,
+    before,
+    after,
+    holes.find(before),
+    holes.find(before).count(),
+  )
+  claim result.missing == before.winds.count(sample => sample.is_gap())
+  claim is_largest_error(result.largest_error, before.winds, after.winds, 0, before.winds.size)
+
+  // It neither misses a broken promise nor raises a false alarm.
+  claim result.keeps_every_center() == keeps_every_center(before, after)
+  claim if result.keeps_every_center() { keeps_types(before, after) }
+  claim result.fits(before)
+  claim never panics
+  claim terminates
 
   var found = compare_triangles(before, after)
   gaps = holes.find(before)
+  proof holes.fit_both(gaps, before, after)
   found.holes = hole_comparison.compare(before, after, gaps)
   found.missing = gaps.missing
   found
@@ -62,12 +86,8 @@ const parallel_parts = 64
 
 fn compare_triangles(before: Grid, after: Grid) -> Comparison {
   require before.width == after.width, before.height == after.height
-
-  // Its counts and its list are those of all the triangles, though it skips most of them.
   claim result.describes(pairs_in_rows(before, after, 0, before.height))
   claim is_largest_error(result.largest_error, before.winds, after.winds, 0, before.winds.size)
-
-  // It neither misses a broken promise nor raises a false alarm.
   claim result.keeps_every_triangle() == keeps_centers(before.winds, after.winds, 0, before.width)
   claim if result.keeps_every_triangle() { keeps_types(before, after) }
   claim result.fits(before)

@@ -10,7 +10,7 @@ import ./grid_text
 import ./numbers
 import ./packed
 import ./packing
-import ./promises { is_faithful, keeps_centers }
+import ./promises { is_faithful, keeps_every_center, keeps_gaps }
 import ./report
 import ./steps { MaxError }
 
@@ -131,9 +131,7 @@ fn compare(before_path: Path, after_path: Path) -> u8 {
   claim if succeeds {
     any read_grid(a) returned first {
       any read_grid(b) returned second {
-        a == before_path
-          and b == after_path
-          and (result == 0) == keeps_centers(first.winds, second.winds, 0, first.width)
+        a == before_path and b == after_path and (result == 0) == keeps_every_center(first, second)
       }
     }
   }
@@ -143,6 +141,7 @@ fn compare(before_path: Path, after_path: Path) -> u8 {
     read_grid(before_path) returned first
       and read_grid(after_path) returned second
       and first.decimals == second.decimals
+      and keeps_gaps(first.winds, second.winds)
       and found == comparison.compare(first, second)
   }
 

@@ -2,6 +2,8 @@
 import ./calm { has_calm_point }
 import ./centers { Half, Triangle }
 import ./grid { Grid, Side }
+import ./holes { Holes }
+import ./rims { has_rim_changed, reading_of }
 import ./sample { Sample }
 import ./steps { MaxError }
 
@@ -11,7 +13,7 @@ pub spec fn is_faithful(original: Grid, unpacked: Grid, max_error: MaxError) -> 
     and unpacked.height == original.height
     and unpacked.decimals == original.decimals
     and keeps_gaps(original.winds, unpacked.winds)
-    and keeps_centers(original.winds, unpacked.winds, 0, original.width)
+    and keeps_every_center(original, unpacked)
     and keeps_types(original, unpacked)
     and is_within(original.winds, unpacked.winds, max_error)
 }
@@ -20,6 +22,12 @@ pub spec fn is_faithful(original: Grid, unpacked: Grid, max_error: MaxError) -> 
 pub spec fn keeps_gaps(before: [Sample], after: [Sample]) -> Bool {
   after.size == before.size
     and every i in 0..before.size { after[i].is_gap() == before[i].is_gap() }
+}
+
+// Both those in triangles, and those that holes hide.
+pub spec fn keeps_every_center(before: Grid, after: Grid) -> Bool {
+  keeps_centers(before.winds, after.winds, 0, before.width)
+    and keeps_holes(before, after, holes.find(before))
 }
 
 // Whether both triangles of every cell are kept. The lists are the part of a grid's that begins at
@@ -77,6 +85,21 @@ pub spec fn keeps_cell_types(before: Grid, after: Grid, x: Int, y: Int) -> Bool 
     triangle = Triangle { x: u32(x), y: u32(y), half }
     triangle.corners(after)?.kind(half) == triangle.corners(before)?.kind(half)
   }
+}
+
+pub spec fn keeps_holes(before: Grid, after: Grid, found: Holes) -> Bool {
+  found.fits(before)
+    and found.fits(after)
+    and every hole in 0..found.count() { keeps_hole(before, after, found, hole) }
+}
+
+// A hole reads the same as before, and if it hides a center, no wind on its rim has changed.
+pub spec fn keeps_hole(before: Grid, after: Grid, found: Holes, hole: Int) -> Bool {
+  require found.fits(before), found.fits(after)
+
+  was = reading_of(before, found, hole)
+  reading_of(after, found, hole) == was
+    and (was is :nothing or not has_rim_changed(before, after, found, hole, before.winds.size))
 }
 
 pub spec fn is_within(before: [Sample], after: [Sample], max_error: MaxError) -> Bool {
