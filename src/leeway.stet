@@ -16,6 +16,11 @@ pub fn leeway(a: Wind, b: Wind, c: Wind) -> Int {
     if distance(moved, a) <= result { has_calm_point(moved, b, c) == has_calm_point(a, b, c) }
   }
 
+  // Nor does a side cross a calm as its end moves.
+  claim every moved: Wind {
+    if b == c and 0 < distance(moved, a) <= result { not has_calm_point(a, moved, b) }
+  }
+
   ab = cross(a, b)
   bc = cross(b, c)
   ca = cross(c, a)

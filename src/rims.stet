@@ -5,10 +5,11 @@
 import ./calm { has_calm_point }
 import ./grid { Grid, Side }
 import ./holes { Holes, step }
+import ./promises { keeps_gaps, keeps_hole, keeps_holes }
 import ./sample { Sample }
 import ./wind { Wind, cross }
 
-part proofs/rims
+part proofs/rims, proofs/turns
 
 pub type Reading = nothing | borderline | index(Int)
 
@@ -41,6 +42,11 @@ inline fn side(winds: [Sample], width: Side, gap: Size, way: Int) -> (Wind, Wind
 }
 
 fn is_on_edge(grid: Grid, place: Size) -> Bool {
+  claim if place < grid.winds.size {
+    result
+      == not (0 < place % grid.width < grid.width - 1 and 0 < place / grid.width < grid.height - 1)
+  }
+
   x = place % grid.width
   x == 0 or x == grid.width - 1 or place < grid.width or place >= grid.winds.size - grid.width
 }
@@ -132,6 +138,20 @@ pub type Care =
   | nothing  // The hole is on the grid's edge, and can't come to hide a center.
   | turns    // It hides no center, and mustn't gain one.
   | winds    // It hides a center.
+
+// Whether each side that's opposite a gap has had the gap's care. This is all that rounding has to
+// see to, and `care_keeps_holes` shows that it's enough.
+pub spec fn has_had_care(before: [Sample], after: [Sample], cares: [Care], width: Side) -> Bool {
+  after.size == before.size and cares.size == before.size and every gap in 0..before.size {
+    every from in 0..before.size {
+      every to in 0..before.size {
+        if before[gap].is_gap() and is_opposite(from - gap, to - gap, width) {
+          keeps_side(cares[gap], before[from], before[to], after[from], after[to])
+        }
+      }
+    }
+  }
+}
 
 // Returns the care that each gap's hole needs, by the gap's place.
 pub fn cares(grid: Grid, holes: Holes) -> List<Care> {

@@ -6,16 +6,19 @@
 import ./grid { Grid, Side }
 import ./holes
 import ./leeway { leeway }
-import ./promises { is_within, keeps_centers, keeps_gaps }
-import ./rims { Care }
+import ./promises { is_within, keeps_centers, keeps_gaps, keeps_holes }
+import ./rims { Care, has_had_care, is_opposite, keeps_side, may_move }
 import ./sample { Sample, missing }
 import ./steps { MaxError, nearest_count, step_at }
 import ./wind { Component, Wind, distance }
+
+part proofs/rounding
 
 pub fn round(grid: Grid, max_error: MaxError) -> Grid {
   claim result.width == grid.width, result.height == grid.height, result.decimals == grid.decimals
   claim keeps_gaps(grid.winds, result.winds)
   claim keeps_centers(grid.winds, result.winds, 0, grid.width)
+  claim keeps_holes(grid, result, holes.find(grid))
   claim is_within(grid.winds, result.winds, max_error)
   claim never panics
   claim terminates
@@ -30,15 +33,18 @@ fn round_in_stretches(grid: Grid, max_error: MaxError, stretch: Int) -> Grid {
   claim result.width == grid.width, result.height == grid.height, result.decimals == grid.decimals
   claim keeps_gaps(grid.winds, result.winds)
   claim keeps_centers(grid.winds, result.winds, 0, grid.width)
+  claim keeps_holes(grid, result, holes.find(grid))
   claim is_within(grid.winds, result.winds, max_error)
 
   // A wind's neighbors are no further than this from it in the list.
   reach = grid.width + 1
-  cares = rims.cares(grid, holes.find(grid))
+  found = holes.find(grid)
+  cares = rims.cares(grid, found)
 
   // Each core leaves the ends of its stretch alone, so that no two of them share a triangle.
   var winds = copy grid.winds
   winds.parallel_chunks(stretch, (start, edit part) => {
+    invariant has_had_care(grid.winds, winds, cares, grid.width)
     invariant every i in 0..winds.size {
       if i >= start or is_near_an_end(i, winds.size, stretch, reach) { winds[i] == grid.winds[i] }
     }
@@ -56,17 +62,24 @@ fn round_in_stretches(grid: Grid, max_error: MaxError, stretch: Int) -> Grid {
 
   // The ends are then rounded by one core.
   for index in 0..winds.size.ceil_div(stretch) {
+    invariant has_had_care(grid.winds, winds, cares, grid.width)
     invariant every i in index * stretch..winds.size {
       if is_near_an_end(i, winds.size, stretch, reach) { winds[i] == grid.winds[i] }
     }
 
     start = index * stretch
     end = min(start + stretch, winds.size)
+    spec untouched = winds
     round_span(edit winds, cares, 0, grid.width, start, min(start + reach, end), max_error)
+    proof rims.care_adds_up(grid.winds, untouched, winds, cares, grid.width)
+    spec half_done = winds
     round_span(edit winds, cares, 0, grid.width, max(start + reach, end - reach), end, max_error)
+    proof rims.care_adds_up(grid.winds, half_done, winds, cares, grid.width)
   }
 
-  Grid { width: grid.width, height: grid.height, decimals: grid.decimals, winds }
+  rounded = Grid { width: grid.width, height: grid.height, decimals: grid.decimals, winds }
+  proof rims.care_keeps_holes(grid, rounded, found, cares)
+  rounded
 }
 
 // Whether the wind at i is left for the second pass.
@@ -90,6 +103,7 @@ fn round_span(
   require to <= winds.size, cares.size == winds.size
   claim keeps_gaps(old winds, winds)
   claim keeps_centers(old winds, winds, start, width)
+  claim has_had_care(old winds, winds, cares, width)
   claim is_within(old winds, winds, max_error)
   claim every k in 0..winds.size {
     if k < from or k >= to { winds[k] == (old winds)[k] }
@@ -101,6 +115,7 @@ fn round_span(
 
     // No wind moves twice.
     invariant is_within(old winds, winds, max_error)
+    invariant has_had_care(old winds, winds, cares, width)
 
     round_one(edit winds, cares, start, width, i, max_error)
   }
@@ -117,6 +132,7 @@ inline fn round_one(
   require 0 <= i < winds.size, cares.size == winds.size
   claim keeps_gaps(old winds, winds)
   claim keeps_centers(old winds, winds, start, width)
+  claim has_had_care(old winds, winds, cares, width)
   claim winds[i].distance((old winds)[i]) <= max_error
   claim every k in 0..winds.size {
     if k != i { winds[k] == (old winds)[k] }
@@ -135,12 +151,20 @@ inline fn round_one(
     )
   }
 
+  spec before = winds
   winds[i] = Sample.of(round_within(wind, room, max_error))
+  proof moves_with_care(before, winds, cares, width, i, room)
 }
 
 // The common case, which needs no cross products: a component has the same sign at all six
 // neighbors, none of which is missing, and no move within the error limit can change it.
 inline fn is_steady(winds: [Sample], width: Side, i: Int, max_error: MaxError) -> Bool {
+  claim if result {
+    every way in 0..6 {
+      winds.get(i + holes.step(way, width)) is some(next) and not next.is_gap()
+    }
+  }
+
   if i <= width or i + width + 1 >= winds.size { return false }
 
   wind = winds[i]
@@ -194,8 +218,15 @@ inline fn room_between(wind: Wind, b: Sample, c: Sample) -> Int {
 
 // The least leeway that the wind has on any side of a rim.
 fn room_on_rims(wind: Wind, winds: [Sample], cares: [Care], width: Side, i: Int) -> Int {
+  require 0 <= i < winds.size, cares.size == winds.size
+  claim result >= 0
+  claim every way in 0..6 { has_room_beside(result, wind, winds, cares, width, i, way) }
+
   var room = Int.max_value()
   for way in 0..6 {
+    invariant room >= 0,
+      every done in 0..way { has_room_beside(room, wind, winds, cares, width, i, done) }
+
     gap = i + holes.step(way, width)
     if not (0 <= gap < winds.size and winds[gap].is_gap()) { continue }
     for turn in [1, 5] {
@@ -210,6 +241,13 @@ fn room_on_rims(wind: Wind, winds: [Sample], cares: [Care], width: Side, i: Int)
 // If no side of a rim is ever calm as its ends move, the wind makes as many turns around it as
 // before. A side is calm just when a triangle that's squashed onto it is.
 fn room_on_side(wind: Wind, other: Wind, care: Care) -> Int {
+  claim result >= 0
+  claim every moved: Wind {
+    if distance(moved, wind) <= result { may_move(wind, moved, other, care) }
+  } by {
+    if care is :turns { rims.sweeps(wind, moved, other) }
+  }
+
   match care {
     :nothing => Int.max_value()
     :turns => leeway(wind, other, other)
