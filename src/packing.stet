@@ -19,6 +19,7 @@ pub fn pack(grid: Grid, max_error: MaxError) -> Packing {
   claim result.found.keeps_every_center() and result.found.largest_error <= max_error
   claim packed.decode(result.bytes) == result.decoded
   claim comparison.compare(grid, result.decoded) == result.found
+  claim result.found.fits(grid), result.found.fits(result.decoded)
 
   // So the checks below never fail. They stay, since a fault of the machine is outside any proof.
   claim never panics
