@@ -91,6 +91,9 @@ fn pack(from: Path, to: Path, limit: Str) {
   }
 
   checked = packing.pack(original, max_error)
+
+  // Without this step, the search for the first claim is too long.
+  prove is_faithful(original, checked.decoded, max_error)
   io.save(to, checked.bytes)
   io.with_stdout(add => {
     report.write(checked.found, original, checked.decoded, add)

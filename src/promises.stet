@@ -9,6 +9,7 @@ import ./steps { MaxError }
 
 // All that SPEC.md promises of an unpacked grid.
 pub spec fn is_faithful(original: Grid, unpacked: Grid, max_error: MaxError) -> Bool {
+  opaque
   unpacked.width == original.width
     and unpacked.height == original.height
     and unpacked.decimals == original.decimals
