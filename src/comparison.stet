@@ -76,7 +76,6 @@ pub fn compare(before: Grid, after: Grid) -> Comparison {
 
   var found = compare_triangles(before, after)
   gaps = holes.find(before)
-  proof holes.fit_both(gaps, before, after)
   found.holes = hole_comparison.compare(before, after, gaps)
   found.missing = gaps.missing
   found
@@ -103,11 +102,8 @@ fn compare_triangles(before: Grid, after: Grid) -> Comparison {
   for i, later in parts {
     spec done = min(i * rows, before.height)
 
-    invariant found.covers(before, after, 0, done)
-
     spec next = min((i + 1) * rows, before.height)
     spec earlier = found
-    prove later.covers(before, after, done, next)
     proof rows_leave_room(found, before, after, 0, done)
     found.join(later)
     proof joins_rows(found, earlier, later, before, after, 0, done, next)

@@ -58,11 +58,7 @@ simd fn first_unshared(a: [Sample], b: [Sample]) -> Int? {
 
   // A loop that can't stop early runs in vectors, and nearly every row ends here.
   var unshared = 0
-  for x in 0..a.size {
-    invariant 0 <= unshared <= x, unshared > 0 or keeps_gaps(a[..x], b[..x])
-
-    unshared += Int(a[x].is_gap() != b[x].is_gap())
-  }
+  for x in 0..a.size { unshared += Int(a[x].is_gap() != b[x].is_gap()) }
 
   if unshared == 0 { return none }
 

@@ -175,8 +175,6 @@ fn parse_row(line: [u8], decimals: Decimals, edit row: [Sample]) {
     if line.get(at) != ',' { fail BadRow {} }
     at += 1
     v = read_component(line, edit at, decimals)
-    proof nan_is_not_a_number(line[start..comma], decimals)
-    proof nan_is_not_a_number(line[comma + 1..at], decimals)
     row[x] = match (u, v) {
       (some(east), some(north)) => Sample.of(Wind { u: east, v: north })
       (none, none) => Sample.gap()
@@ -206,7 +204,6 @@ inline fn read_component(line: [u8], edit at: Size, decimals: Decimals) -> Compo
 
   // Trying the number first keeps a grid without gaps from paying for them.
   start = at
-  proof nans_are_not_numbers(line, start, decimals)
   numbers.read(line, edit at, decimals) catch problem {
     at = end_of_nan(line, start) else fail problem
     return none

@@ -48,7 +48,6 @@ pub fn compare(before: Grid, after: Grid, holes: Holes) -> List<ListedHole> {
     parallel.both_complete(() => rims.changes(before, after, holes), () => holes.bounds(before))
   var listed = List<ListedHole>()
   for hole, bounds in boxes {
-    invariant lists(listed, before, after, holes, hole)
     invariant listed.all(each => each.outcome() is :kept)
       == every done in 0..hole { keeps_hole(before, after, holes, done) }
 

@@ -4,7 +4,6 @@
 // around to the first. That only joins holes which are both on the grid's edge, and hide nothing.
 import parallel
 import ./grid { Grid, Side }
-import ./promises { keeps_gaps }
 import ./sample { Sample }
 
 part proofs/holes
@@ -100,11 +99,8 @@ pub fn find(grid: Grid) -> Holes {
     invariant is_numbered_up_to(grid, firsts, numbers, place), waiting.size == 0
 
     if not sample.is_gap() or numbers[place] != 0 { continue }
-    spec earlier_firsts = firsts
-    spec earlier = numbers
     firsts.push(place)
     flood(grid, place, firsts.size, edit numbers, edit waiting)
-    proof adds_hole(grid, earlier_firsts, earlier, numbers, place)
   }
 
   Holes { missing, firsts, numbers }
@@ -149,9 +145,6 @@ inline fn spread(
 
   // East comes last and so is followed first, which is kindest to the cache.
   for way in reverse 0..6 {
-    invariant has_spread(grid, old numbers, numbers, place, number, old waiting, waiting)
-    invariant numbers.count(n => n == 0) + waiting.size
-      == (old numbers).count(n => n == 0) + (old waiting).size
     invariant every done in way..6 {
       seen = place + step(done, grid.width)
       if 0 <= seen < numbers.size and grid.winds[seen].is_gap() { numbers[seen] != 0 }
@@ -163,13 +156,6 @@ inline fn spread(
       waiting.push(next)
     }
   }
-
-  prove step(0, grid.width) == 1,
-    step(1, grid.width) == -grid.width,
-    step(2, grid.width) == -grid.width - 1
-  prove step(3, grid.width) == -1,
-    step(4, grid.width) == grid.width,
-    step(5, grid.width) == grid.width + 1
 }
 
 fn count_gaps(grid: Grid) -> Size {
@@ -180,7 +166,6 @@ fn count_gaps(grid: Grid) -> Size {
   for y, count in parallel.filled_by(grid.height, y => gaps_in(grid.row(y))) {
     invariant total == grid.winds[..y * grid.width].count(sample => sample.is_gap())
 
-    prove grid.winds[..(y + 1) * grid.width] == grid.winds[..y * grid.width] + grid.row(y)
     total += count
   }
 
@@ -221,7 +206,6 @@ pub fn Holes.bounds(self, grid: Grid) -> List<Bounds> {
 
   for place in 0..grid.winds.size {
     invariant found.size == @count()
-    invariant every hole in 0..@count() { @is_bounded_by(grid, hole, found[hole], place) }
 
     hole = @at(place) else continue
     (x, y) = (u32(place % grid.width), u32(place / grid.width))

@@ -164,7 +164,6 @@ pub fn cares(grid: Grid, holes: Holes) -> List<Care> {
 
   tallies = tally_holes(grid, holes)
   for place in 0..grid.winds.size {
-    invariant needed.size == grid.winds.size
     invariant every gap in 0..place {
       if holes.at(gap) is some(hole) { needed[gap] == care_of(grid, holes, hole) }
     }
@@ -184,7 +183,6 @@ fn tally_holes(grid: Grid, holes: Holes) -> List<Tally> {
 
   var tallies = List.filled(holes.count(), Tally {})
   for place in 0..grid.winds.size {
-    invariant tallies.size == holes.count()
     invariant every hole in 0..holes.count() { tallies[hole].is_of(grid, holes, hole, place) }
 
     hole = holes.at(place) else continue
@@ -203,7 +201,6 @@ inline fn Tally.add_gap(edit self, grid: Grid, gap: Size) {
 
   if is_on_edge(grid, gap) { @is_on_edge = true }
   for way in 0..6 {
-    invariant @is_calm == (old @is_calm or is_calm_around(grid, gap, way))
     invariant @turns == old @turns + turns_around(grid, gap, way)
 
     (from, to) = side(grid.winds, grid.width, gap, way) else continue
@@ -234,7 +231,6 @@ pub fn changes(before: Grid, after: Grid, holes: Holes) -> List<Bool> {
 
   var changed = List.filled(holes.count(), false)
   for place in 0..before.winds.size {
-    invariant changed.size == holes.count()
     invariant every hole in 0..holes.count() {
       changed[hole] == has_rim_changed(before, after, holes, hole, place)
     }

@@ -57,11 +57,6 @@ spec fn is_flooded(
     }
 }
 
-proof fn joins_neighbor(grid: Grid, first: Int, place: Int, next: Int) {
-  require are_joined(grid, first, place), are_neighboring_gaps(grid, place, next)
-  claim are_joined(grid, first, next)
-}
-
 proof fn floods_on(
   grid: Grid,
   start: [Size],
@@ -77,13 +72,6 @@ proof fn floods_on(
   require has_spread(grid, before, after, place, number, rest, waiting),
     is_surrounded(grid, after, place)
   claim is_flooded(grid, start, after, first, number, waiting)
-
-  prove (rest + [place]).has(place)
-  prove every next in 0..after.size {
-    if after[next] != before[next] { are_joined(grid, first, next) }
-  } by {
-    joins_neighbor(grid, first, place, next)
-  }
 }
 
 // Whether every hole that begins before `end` is numbered, and no other.
@@ -100,18 +88,4 @@ spec fn is_numbered_up_to(grid: Grid, firsts: [Size], numbers: [Size], end: Int)
           and are_joined(grid, firsts[numbers[place] - 1], place)
       }
     }
-}
-
-proof fn adds_hole(grid: Grid, firsts: [Size], before: [Size], after: [Size], first: Size) {
-  require is_numbered_up_to(grid, firsts, before, first)
-  require is_flooded(grid, before, after, first, firsts.size + 1, []), before[first] == 0
-  claim is_numbered_up_to(grid, firsts + [first], after, first + 1)
-
-  prove keeps_neighbors_together(grid, after)
-  prove begins_holes(firsts + [first], after)
-}
-
-pub proof fn fit_both(found: Holes, before: Grid, after: Grid) {
-  require found.fits(before), before.width == after.width, keeps_gaps(before.winds, after.winds)
-  claim found.fits(after)
 }

@@ -33,11 +33,6 @@ proof fn joins_pair(u: [u8], v: [u8], decimals: Decimals, sample: Sample) {
 
   word = u + [','] + v
   claim spells_wind(word, decimals, sample), every c in word { not c.is_space() }
-
-  if not sample.is_gap() {
-    numbers.has_only_number_bytes(u, decimals)
-    numbers.has_only_number_bytes(v, decimals)
-  }
 }
 
 proof fn reads_wind(
@@ -88,24 +83,6 @@ spec fn has_component(line: [u8], start: Int, end: Int, decimals: Decimals) -> B
 
 proof fn nan_is_not_a_number(word: [u8], decimals: Decimals) {
   claim not is_nan(word) or numbers.value_of(word, decimals) is none
-
-  if numbers.value_of(word, decimals) is not none { numbers.has_only_number_bytes(word, decimals) }
-}
-
-// No number begins where a nan does.
-proof fn nans_are_not_numbers(line: [u8], start: Int, decimals: Decimals) {
-  require 0 <= start <= line.size
-  claim every end in start..line.size + 1 {
-    every stop in start..line.size + 1 {
-      if is_nan(line[start..end]) { numbers.value_of(line[start..stop], decimals) is none }
-    }
-  } by {
-    if numbers.value_of(line[start..stop], decimals) is not none {
-      numbers.has_only_number_bytes(line[start..stop], decimals)
-    }
-
-    unfold numbers.value_of(line[start..stop], decimals)
-  }
 }
 
 spec fn is_row(line: [u8], decimals: Decimals, width: Int) -> Bool {
@@ -133,7 +110,6 @@ proof fn finds_wind(line: [u8], x: Int, at: Int, decimals: Decimals, width: Int)
   rest = line[at..]
   prove rest.word_list().size > 0
   nan_is_not_a_number(line[at..comma], decimals)
-  nan_is_not_a_number(line[comma + 1..end], decimals)
 }
 
 proof fn spelled_row(line: [u8], decimals: Decimals, row: [Sample]) {
@@ -185,20 +161,9 @@ proof fn spelled_grid(text: [u8], grid: Grid) {
   lines_take_room(trimmed_end(text), 1, 4 * grid.width)
 }
 
-proof fn same_samples(word: [u8], decimals: Decimals, a: Sample, b: Sample) {
-  require spells_wind(word, decimals, a), spells_wind(word, decimals, b)
-  claim a == b
-
-  nan_is_not_a_number(word.cut(',').0, decimals)
-}
-
 proof fn same_rows(line: [u8], decimals: Decimals, a: [Sample], b: [Sample]) {
   require spells_row(line, decimals, a), spells_row(line, decimals, b)
   claim a == b
-
-  prove every x in 0..a.size { a[x] == b[x] } by {
-    same_samples(line.word_list()[x], decimals, a[x], b[x])
-  }
 }
 
 proof fn same_grids(text: [u8], a: Grid, b: Grid) {

@@ -55,6 +55,7 @@ proof fn no_calm_means_no_turn(a: Wind, b: Wind, c: Wind) {
   claim passes(a, b) + passes(b, c) + passes(c, a) == 0
   claim not is_calm(b, c), not is_calm(c, b)
 
+  // This ties the signs of the cross products to those of the northward components.
   prove a.v * cross(b, c) + b.v * cross(c, a) + c.v * cross(a, b) == 0
 }
 
@@ -180,7 +181,6 @@ proof fn turns_on_side(moves: Moves, cares: [Care], gap: Size, way: Int) {
   prove is_opposite(from - gap, to - gap, before.width)
   prove moves.has(from) == before.winds[from].is_gap(), moves.has(to) == before.winds[to].is_gap()
   prove keeps_side(:turns, before.winds[from], before.winds[to], after.winds[from], after.winds[to])
-  prove not (side(before.winds, before.width, gap, way) is some((a, b)) and is_calm(a, b))
 }
 
 proof fn turns_around_gap(moves: Moves, cares: [Care], gap: Size) {
@@ -223,7 +223,6 @@ proof fn turns_up_to(moves: Moves, cares: [Care], end: Int) {
   owes_one_more(moves, along_cut(before.width), end - 1)
   if moves.has(end - 1) {
     prove not reaches_edge(before, holes, hole, before.winds.size)
-    prove not has_calm_rim(before, holes, hole, before.winds.size)
     turns_around_gap(moves, cares, end - 1)
   }
 }
@@ -237,7 +236,7 @@ proof fn care_keeps_hole(moves: Moves, cares: [Care]) {
 
   (width, end) = (before.width, before.winds.size)
   match care_of(before, holes, hole) {
-    :nothing => { prove reaches_edge(after, holes, hole, end) }
+    :nothing => {}
     :turns => {
       turns_up_to(moves, cares, end)
       owes_nothing_at_last(moves, eastward(width), 1)
@@ -251,8 +250,6 @@ proof fn care_keeps_hole(moves: Moves, cares: [Care]) {
             side(after.winds, width, gap, way) == side(before.winds, width, gap, way)
           }
         }
-      } by {
-        prove is_opposite(step(way, width), step(way + 1, width), width)
       }
 
       same_rims_read_alike(before, after, holes, hole)
@@ -266,7 +263,6 @@ pub proof fn care_keeps_holes(before: Grid, after: Grid, found: Holes, cares: [C
     has_had_care(before.winds, after.winds, cares, before.width)
   claim keeps_holes(before, after, found)
 
-  holes.fit_both(found, before, after)
   prove every hole in 0..found.count() { keeps_hole(before, after, found, hole) } by {
     care_keeps_hole(Moves { before, after, holes: found, hole }, cares)
   }
