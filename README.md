@@ -43,6 +43,30 @@ in about 1 s. Files stop shrinking, and then grow, as the limit nears the speed 
 the wind is very light, or centers are everywhere, a limit of 0 can give the smallest file.
 src/packed.stet describes the format.
 
+## Gaps
+
+A missing wind is `nan,nan`, and comes back as one. A triangle with a missing corner has no calm point.
+Gaps that are joined by triangles' sides make a hole, such as a storm's clear eye. Its index is the
+count of counterclockwise turns that the wind makes around its rim: 1 for a storm of either spin, and
+-1 for a saddle. It's borderline instead if the wind is calm anywhere on the rim. The comparison lists
+each hole that's borderline or has an index other than 0, by the box around its gaps:
+
+    hole 4,1 to 6,3: index 1 -> index 1
+
+The winds on such a hole's rim are stored exactly. Those around other holes are rounded, but never so
+far that a center moves in. `compare` refuses two grids whose gaps differ.
+
+**A hole that isn't listed may still have a storm in it:**
+- A storm and a saddle in one hole cancel, and its index is 0.
+- A hole that reaches the grid's edge has no whole rim, so it's never listed, and packing doesn't
+  protect what it hides.
+
+With noise of 0.3 and a limit of 0.5, made-up fields that lacked 5% of their winds at random packed
+from a tenth smaller to a quarter larger than the whole ones. Those gaps take about 0.3 bits a place,
+which is a larger share of a field that packs to almost nothing. At 5,424 by 5,424, a field with a
+million small holes packed in 5 s, and one with a single mazelike hole in 6 to 10 s. Versions from
+before there were gaps refuse a packed file that has them.
+
 ## How sure it is
 
 The proofs are about every input, on a machine that has enough memory. src/promises.stet has their
@@ -53,16 +77,23 @@ main terms, and `stet prove --list-claims` lists them. From nothing, they take a
   same triangles have calm points, and the winds at their corners haven't changed at all. So no center
   moves or changes its type, and borderline ones are exact. No component is further off than the limit
   that you typed.
-- A triangle has a calm point exactly when some weighted average of its three winds is zero.
+- In that grid, every gap is still a gap and every wind a wind. Each hole has the same index, or is
+  still borderline, unless it's on the grid's edge. If it hides a center, no wind on its rim has changed.
+- Two gaps are in one hole exactly when a chain of neighboring gaps joins them, except that holes on
+  the grid's edge may be taken together.
+- A whole triangle has a calm point exactly when some weighted average of its three winds is zero.
 - It's called a saddle exactly when the wind turns against a walk around the triangle, and flow then
   both approaches it and departs. It's a swirl exactly when the wind passes it on one side everywhere,
   and that side gives its direction. Inflow or outflow follows the air that crosses the triangle's sides.
 - A text is accepted exactly when it spells a grid, and is read as that grid. The limit is read
   exactly, and rounded down to the grid's last decimal.
 - Decoding undoes encoding, for any grid. The pieces of text that `unpack` makes spell the decoded grid.
-- A comparison's counts, its list of triangles and its largest error are right, though it skips most
-  cells. `pack` compares the input with what the saved bytes unpack to, and `compare` its first file
-  with its second. Two grids pass exactly when every center was kept exactly and none was created.
+- A comparison's counts of triangles and of gaps, its list of triangles and its largest error are right,
+  though it skips most cells. It lists just the holes that hide a center, in order, and is right about
+  each one's box, what it hides, and whether its rim changed. `pack` compares the input with what the
+  saved bytes unpack to, and `compare` its first file with its second, and only if their gaps are the
+  same. Two grids pass exactly when every center, in a triangle or a hole, was kept exactly and none was
+  created.
 - No command panics, whatever its input, even a forged file with a good checksum. Packing, decoding and
   comparing always end.
 
@@ -73,12 +104,16 @@ compiler.
 **Only tested:**
 - Turning a comparison into the report's lines, including its words, its places and its "(borderline)"
   marks. test/independent.py checks those and the whole round trip with geometry of its own.
+- That an index is the count of the wind's turns. The proofs take it to be how often the wind swings
+  past due east on the rim's sides, and share the list of those sides with the code. That script finds
+  rims from the triangles, and adds up angles. It also checks which outcome a hole is counted under.
 - Reading the command line and the files, that a command doesn't refuse good input, and its exit code.
 - That `unpack`'s pieces and `pack`'s bytes reach the output, with nothing added. That an output file is
   whole or isn't there, and never lands in an input or in another output.
 - That a damaged file is refused, and the words and line numbers of a refusal.
 - That files from the first version still decode. The proofs only tie the encoder to the decoder.
-- That rounding is as coarse as it should be, and so that files are small.
+- That rounding is as coarse as it should be, and so that files are small. That large grids take
+  seconds.
 
 **Neither:** a forged file can give a wrong grid, or claim one that's too large for memory. In that
 case `unpack` exits with 102, as any command does if memory runs out.
