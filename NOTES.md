@@ -1,10 +1,7 @@
 # Notes
 
 ## Open questions
-- **How small can a field with gaps be?** Saying where a random 5% of the winds are missing takes at
-  least 0.29 bits a place, whatever the coder. So a field that packs to less than about a bit a wind
-  when it's whole can't stay within a quarter more. The ticket's figure is taken to be about fields
-  whose noise survives rounding.
+None.
 
 ## Rules that must always hold
 1. Packing never invents a calm point and never erases one: exactly the same triangles have one.
@@ -18,12 +15,22 @@
 8. Packing never puts a center into a hole or takes one out. Where a hole hides one, the winds on its
    rim come back exactly.
 9. The comparison tells the truth about holes too.
+10. A grid that was packed with a fill unpacks with that fill at every gap, and never with `nan`.
+11. Without `--fill`, every report and every packed file is as it was before there were fills, and old
+    packed files unpack as they did.
 
 ## Other rules
 - The rules are about the numbers in a grid's text, and not about any floats that they were printed from.
 - A missing wind is `nan,nan`. Each `nan` may be in any letter case and have a minus sign, and `unpack`
-  writes `nan,nan`. A wind with one component missing is refused with its line number. A grid may be
-  all gaps.
+  writes `nan,nan` unless the grid was packed with a fill. A wind with one component missing is refused
+  with its line number. A grid may be all gaps.
+- With `--fill VALUE`, a component that equals VALUE as a number is missing, just as `nan` is, so
+  `nan,-9999` is a gap too. `compare` uses the one fill for both grids.
+- VALUE is written as a component of that grid would be. Anything else is refused with exit code 2 and
+  a message that names `--fill`, including `nan`, and `-9999.00` for a grid with one decimal.
+- A packed file remembers its fill, even if it has no gaps. `unpack` writes each gap as the fill for both
+  components, with the grid's decimals.
+- No component is ever rounded to the fill, since it would then read as missing (rule 7).
 - A triangle with a missing corner has no calm point, even if another corner is 0,0.
 - Missing winds that are joined by triangles' sides make one hole. Its rim is the side opposite the gap,
   in each triangle whose only missing corner is in the hole. Its index is the count of counterclockwise
@@ -38,7 +45,8 @@
   size's bits count every place.
 - `compare` refuses grids whose gaps differ, and names the first such place in reading order.
 - Winds beside a hole that hides nothing are still rounded. With noise of 0.3 and a limit of 0.5, a
-  field that lacks 5% of its winds at random packs at most a quarter larger than the whole field.
+  field that lacks 5% of its winds at random packs at most a quarter larger than the whole field, if
+  that field's noise survives rounding.
 - A grid of 5,424 by 5,424 takes seconds, even with one mazelike hole or a million small ones.
 - A cell is cut from its northwest corner to its southeast one. "Upper" is the northeast half.
 - An undecidable borderline case is a triangle with a cross product of 0, in which no other sign test
