@@ -1,6 +1,7 @@
 import parallel
 import ./promises { keeps_gaps }
 import ./sample { Sample }
+import ./wind { Component }
 
 // A packed file holds each side in 32 bits.
 pub type Side = Int where 1 <= it < 1 << 31
@@ -9,8 +10,18 @@ pub type Side = Int where 1 <= it < 1 << 31
 pub type Decimals = Int where 0 <= it <= 9
 
 // The rows run from north to south, and each row from west to east.
-pub data Grid { width: Side, height: Side, decimals: Decimals, winds: List<Sample> }
-  where winds.size == width * height
+pub data Grid {
+  width: Side,
+  height: Side,
+  decimals: Decimals,
+  fill: Component? = none,  // The number that marks a gap in the grid's text, if any.
+  winds: List<Sample>,
+} where winds.size == width * height, avoids(winds, fill)
+
+// A wind with the fill for a component would read as missing, once it was written.
+pub fn avoids(winds: [Sample], fill: Component?) -> Bool {
+  fill is none or winds.all(sample => not sample.has(fill))
+}
 
 pub fn Grid.row(self, y: Int) -> [Sample] {
   require 0 <= y < @height

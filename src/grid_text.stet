@@ -4,6 +4,9 @@
 //   wind 3 2 1
 //   1.5,0.0 1.5,-0.2 1.4,-0.4
 //   1.1,0.1 nan,nan 0.9,-0.3
+//
+// A grid may have a fill, such as -9999, which is read as a nan is and written in its place. The
+// text doesn't say what it is.
 import parallel
 import ./grid { Decimals, Grid, Side }
 import ./numbers
@@ -13,6 +16,12 @@ import ./wind { Component, Wind, max_component }
 part proofs/parsing, proofs/writing
 
 pub data BadLine { line_number: Int, message: Text }
+pub data BadFill { problem: numbers.Problem }
+
+// All that a row's words depend on, apart from its winds.
+data Notation { decimals: Decimals, fill: Component? }
+
+fn notation_of(grid: Grid) -> Notation { Notation { decimals: grid.decimals, fill: grid.fill } }
 
 // What it means for a text to give a grid. Reading and writing are each proved against this.
 pub spec fn spells(text: [u8], grid: Grid) -> Bool {
@@ -20,7 +29,16 @@ pub spec fn spells(text: [u8], grid: Grid) -> Bool {
   text.ends_with("\n")
     and lines.size == grid.height + 1
     and spells_header(lines[0], grid.width, grid.height, grid.decimals)
-    and every y in 0..grid.height { spells_row(lines[y + 1], grid.decimals, grid.row(y)) }
+    and every y in 0..grid.height { spells_row(lines[y + 1], notation_of(grid), grid.row(y)) }
+}
+
+// Whether the grid's fill is the number that `word` gives, or there's neither.
+pub spec fn spells_fill(word: Str?, grid: Grid) -> Bool {
+  if word is some(given) {
+    grid.fill is some(fill) and numbers.value_of(given, grid.decimals) == fill
+  } else {
+    grid.fill is none
+  }
 }
 
 spec fn lines_of(text: [u8]) -> List<List<u8>> { trimmed_end(text).line_list() }
@@ -38,23 +56,32 @@ spec fn spells_header(line: [u8], width: Int, height: Int, decimals: Int) -> Boo
     and words[3].parse_digits(10) == decimals
 }
 
-spec fn spells_row(line: [u8], decimals: Decimals, row: [Sample]) -> Bool {
+spec fn spells_row(line: [u8], notation: Notation, row: [Sample]) -> Bool {
   opaque
   words = line.word_list()
   (every c in line { c is ' ' | '\t' or not c.is_space() })
     and words.size == row.size
-    and every x in 0..row.size { spells_wind(words[x], decimals, row[x]) }
+    and every x in 0..row.size { spells_wind(words[x], notation, row[x]) }
 }
 
-spec fn spells_wind(word: [u8], decimals: Decimals, sample: Sample) -> Bool {
+spec fn spells_wind(word: [u8], notation: Notation, sample: Sample) -> Bool {
   opaque
   (u, v) = word.cut(',')
-  spells_component(u, decimals, sample.wind()?.u)
-    and spells_component(v else [], decimals, sample.wind()?.v)
+  spells_component(u, notation, sample.wind()?.u)
+    and spells_component(v else [], notation, sample.wind()?.v)
 }
 
-spec fn spells_component(word: [u8], decimals: Decimals, component: Component?) -> Bool {
-  if component is some(value) { numbers.value_of(word, decimals) == value } else { is_nan(word) }
+spec fn spells_component(word: [u8], notation: Notation, component: Component?) -> Bool {
+  if component is some(value) {
+    numbers.value_of(word, notation.decimals) == value and notation.fill != value
+  } else {
+    is_missing(word, notation)
+  }
+}
+
+spec fn is_missing(word: [u8], notation: Notation) -> Bool {
+  is_nan(word)
+    or (notation.fill is some(fill) and numbers.value_of(word, notation.decimals) == fill)
 }
 
 spec fn is_nan(word: [u8]) -> Bool {
@@ -65,10 +92,10 @@ spec fn is_nan(word: [u8]) -> Bool {
     and word[sign + 2] is 'n' | 'N'
 }
 
-pub fn parse(text: [u8]) -> Grid fails BadLine {
-  claim if succeeds { spells(text, result) }
+pub fn parse(text: [u8], fill_word: Str? = none) -> Grid fails BadLine | BadFill {
+  claim if succeeds { spells(text, result) and spells_fill(fill_word, result) }
   claim every grid: Grid {
-    if spells(text, grid) { succeeds and result == grid }
+    if spells(text, grid) and spells_fill(fill_word, grid) { succeeds and result == grid }
   }
 
   claim never panics
@@ -78,6 +105,8 @@ pub fn parse(text: [u8]) -> Grid fails BadLine {
   (width, height, decimals) = parse_header(lines.first() else "")
     else fail bad_line(1, "expected `wind WIDTH HEIGHT DECIMALS`, with at most 9 decimals")
 
+  fill = parse_fill(fill_word, decimals)
+  notation = Notation { decimals, fill }
   if lines.size - 1 != height {
     fail bad_line(1, "the height is {height}, but the count of rows is {lines.size - 1}")
   }
@@ -96,10 +125,10 @@ pub fn parse(text: [u8]) -> Grid fails BadLine {
   var problems = List<RowProblem?>.filled(height, none)
   parallel.each_index(height, y => {
     invariant every k in 0..y {
-      is_outcome(problems[k], lines[k + 1], decimals, winds[k * width..(k + 1) * width])
+      is_outcome(problems[k], lines[k + 1], notation, winds[k * width..(k + 1) * width])
     }
 
-    problems[y] = row_problem(lines[y + 1], decimals, edit winds.chunk(y, width))
+    problems[y] = row_problem(lines[y + 1], notation, edit winds.chunk(y, width))
   })
 
   for y, problem in problems {
@@ -108,7 +137,10 @@ pub fn parse(text: [u8]) -> Grid fails BadLine {
     match problem {
       none => {}
       some(:number(reason)) => fail bad_line(y + 2, reason.message)
-      some(:half_missing) => fail bad_line(y + 2, "a missing wind needs nan for both components")
+      some(:half_missing) => {
+        marks = if fill is none { "nan" } else { "nan or the fill" }
+        fail bad_line(y + 2, "a missing wind needs {marks} for both components")
+      }
       some(:layout) => fail bad_line(
         y + 2,
         "expected {width.with_noun("u,v pair", "u,v pairs")}, with spaces between",
@@ -116,7 +148,7 @@ pub fn parse(text: [u8]) -> Grid fails BadLine {
     }
   }
 
-  Grid { width, height, decimals, winds }
+  Grid { width, height, decimals, fill, winds }
 }
 
 fn bad_line(line_number: Int, message: Str) -> BadLine { BadLine { line_number, message } }
@@ -135,14 +167,18 @@ fn parse_header(line: [u8]) -> (Side, Side, Decimals)? {
   )
 }
 
+fn parse_fill(word: Str?, decimals: Decimals) -> Component? {
+  numbers.read_word(try word, decimals) catch problem { fail BadFill { problem } }
+}
+
 type RowProblem = number(numbers.Problem) | layout | half_missing
 type BadRow {}
 type HalfMissing {}
 
-fn row_problem(line: [u8], decimals: Decimals, edit row: [Sample]) -> RowProblem? {
-  claim is_outcome(result, line, decimals, row)
+fn row_problem(line: [u8], notation: Notation, edit row: [Sample]) -> RowProblem? {
+  claim is_outcome(result, line, notation, row)
 
-  parse_row(line, decimals, edit row) catch e {
+  parse_row(line, notation, edit row) catch e {
     return match e {
       numbers.Problem(reason) => :number(reason)
       BadRow(_) => :layout
@@ -153,9 +189,9 @@ fn row_problem(line: [u8], decimals: Decimals, edit row: [Sample]) -> RowProblem
   none
 }
 
-fn parse_row(line: [u8], decimals: Decimals, edit row: [Sample]) {
-  claim if succeeds { spells_row(line, decimals, row) }
-  claim if is_row(line, decimals, row.size) { succeeds }
+fn parse_row(line: [u8], notation: Notation, edit row: [Sample]) {
+  claim if succeeds { spells_row(line, notation, row) }
+  claim if is_row(line, notation, row.size) { succeeds }
   claim never panics
 
   var at: Size = 0
@@ -165,16 +201,16 @@ fn parse_row(line: [u8], decimals: Decimals, edit row: [Sample]) {
     // It's at the start of word x, and each word before that has given its wind.
     invariant is_at_word(line, at, x)
       and is_gap(line, at, at)
-      and every i in 0..x { spells_wind(line.word_list()[i], decimals, row[i]) }
+      and every i in 0..x { spells_wind(line.word_list()[i], notation, row[i]) }
 
-    proof finds_wind(line, x, at, decimals, row.size)
+    proof finds_wind(line, x, at, notation, row.size)
     if at == line.size { fail BadRow {} }
     spec start = at
-    u = read_component(line, edit at, decimals)
+    u = read_component(line, edit at, notation)
     spec comma = at
     if line.get(at) != ',' { fail BadRow {} }
     at += 1
-    v = read_component(line, edit at, decimals)
+    v = read_component(line, edit at, notation)
     row[x] = match (u, v) {
       (some(east), some(north)) => Sample.of(Wind { u: east, v: north })
       (none, none) => Sample.gap()
@@ -183,31 +219,33 @@ fn parse_row(line: [u8], decimals: Decimals, edit row: [Sample]) {
 
     spec end = at
     if not skip_spaces(line, edit at) and at < line.size { fail BadRow {} }
-    proof reads_wind(line, x, start, comma, end, at, decimals, row[x])
+    proof reads_wind(line, x, start, comma, end, at, notation, row[x])
   }
 
   if at < line.size { fail BadRow {} }
 }
 
-// Returns none for a nan.
-inline fn read_component(line: [u8], edit at: Size, decimals: Decimals) -> Component? {
+// Returns none for a nan or the fill.
+inline fn read_component(line: [u8], edit at: Size, notation: Notation) -> Component? {
   proved require at <= line.size
   claim if succeeds {
-    old at < at <= line.size and spells_component(line[old at..at], decimals, result)
+    old at < at <= line.size and spells_component(line[old at..at], notation, result)
   }
 
   claim every end in old at..line.size + 1 {
-    if has_component(line, old at, end, decimals) { succeeds and at == end }
+    if has_component(line, old at, end, notation) { succeeds and at == end }
   }
 
   claim never panics
 
   // Trying the number first keeps a grid without gaps from paying for them.
   start = at
-  numbers.read(line, edit at, decimals) catch problem {
+  value = numbers.read(line, edit at, notation.decimals) catch problem {
     at = end_of_nan(line, start) else fail problem
     return none
   }
+
+  if notation.fill == value { none } else { value }
 }
 
 fn end_of_nan(line: [u8], start: Size) -> Size? {
@@ -285,7 +323,7 @@ fn piece_text(grid: Grid, start: Int, end: Int) -> List<u8> {
     invariant at <= i * 2 * (numbers.max_text_size + 1), x == (start + i) % grid.width
     invariant text[..at] == winds_text(grid, start, start + i)
 
-    put_sample(sample, grid.decimals, edit text, edit at)
+    put_sample(sample, notation_of(grid), edit text, edit at)
     x = if x + 1 == grid.width { 0 } else { x + 1 }
     put(if x == 0 { '\n' } else { ' ' }, edit text, edit at)
   }
@@ -294,19 +332,23 @@ fn piece_text(grid: Grid, start: Int, end: Int) -> List<u8> {
   text
 }
 
-inline fn put_sample(sample: Sample, decimals: Decimals, edit text: [u8], edit at: Size) {
+inline fn put_sample(sample: Sample, notation: Notation, edit text: [u8], edit at: Size) {
   require at + 2 * numbers.max_text_size + 1 <= text.size
   claim old at <= at <= old at + 2 * numbers.max_text_size + 1
-  claim text[..at] == (old text)[..old at] + wind_text(sample, decimals)
+  claim text[..at] == (old text)[..old at] + wind_text(sample, notation)
 
-  if sample.wind() is some(wind) {
-    numbers.write(wind.u, decimals, edit text, edit at)
+  if filled(sample, notation.fill).wind() is some(wind) {
+    numbers.write(wind.u, notation.decimals, edit text, edit at)
     put(',', edit text, edit at)
-    numbers.write(wind.v, decimals, edit text, edit at)
+    numbers.write(wind.v, notation.decimals, edit text, edit at)
   } else {
     text[at..at + gap_text.size].copy_from(gap_text)
     at += gap_text.size
   }
+}
+
+inline fn filled(sample: Sample, fill: Component?) -> Sample {
+  if sample.is_gap() and fill is some(value) { Sample { u: value, v: value } } else { sample }
 }
 
 const gap_text = "nan,nan"

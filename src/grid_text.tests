@@ -1,4 +1,4 @@
-import ./helpers { Small, arrow, tiled_with_gaps }
+import ./helpers { Breeze, Slight, Small, arrow, tiled_with_gaps, with_fill }
 
 fn text_of(grid: Grid, piece_size: Int) -> List<u8> {
   var text = List<u8>()
@@ -6,8 +6,8 @@ fn text_of(grid: Grid, piece_size: Int) -> List<u8> {
   text
 }
 
-fn refusal(text: [u8]) -> Text {
-  _ = parse(text) catch e { return "{e.line_number}: {e.message}" }
+fn refusal(text: [u8], fill: Str? = none) -> Text {
+  _ = parse(text, fill) catch BadLine(e) { return "{e.line_number}: {e.message}" }
   "accepted"
 }
 
@@ -85,4 +85,51 @@ test "a size that the file can't fill takes no memory" {
 
 test "the first bad row is the one that's named" {
   expect refusal("wind 1 3 0\n1,1\n1,x\n1 1\n") == "3: expected a number such as -12.5"
+}
+
+test "a component that equals the fill is missing, however either is spelled" {
+  spellings = ["-9999", "-9999.", "-9999.0", "-09999.00"]
+  marks = ["nan", "-9999", "-9999.00"]
+  grid = parse("wind 2 1 2\n{each(marks)},{each(marks)} 9999,-9999.01\n", each(spellings))
+  expect grid.fill == -999_900
+  expect grid.winds == [Sample.gap(), Sample.of(arrow(999_900, -999_901))]
+}
+
+test "a fill of 0 has no sign" {
+  expect parse("wind 1 1 1\n0,-0.0\n", each("0", "-0")).winds == [Sample.gap()]
+}
+
+test "a wind with the fill for one component is refused, with its line number" {
+  expect refusal("wind 1 2 0\n-99,-99\n{each("-99,1", "1,-99", "nan,1")}\n", "-99")
+    == "3: a missing wind needs nan or the fill for both components"
+}
+
+test "a fill that couldn't be a component is refused" {
+  text = "wind 1 1 1\n1,1\n"
+  expect parse(text, each("99.99", "-9999.00")) fails BadFill { problem: :too_precise }
+  expect parse(text, each("100000000", "-100000000")) fails BadFill { problem: :too_large }
+  expect parse(text, each("", "-", "nan", "+1", "1e3", "1,1", "1 ", " 1", "1.2.3")) fails BadFill {
+    problem: :not_a_number,
+  }
+
+  expect parse(text, "-99999999.9").fill == -999_999_999
+}
+
+test "a gap is written as the fill, with the grid's decimals" {
+  expect text_of(parse("wind 3 1 2\nnan,nan 1,2 -9999,nan\n", "-9999"), 2)
+    == "wind 3 1 2\n-9999.00,-9999.00 1.00,2.00 -9999.00,-9999.00\n".bytes
+}
+
+test "reading with the same fill undoes writing, which never gives a nan" (
+  breezes: List<Breeze?>,
+  fill: Slight,
+  width: Small,
+  height: Small,
+  piece_size: Small,
+) {
+  winds = breezes.map(breeze => breeze?.wind())
+  grid = with_fill(tiled_with_gaps(winds, width, height), fill)
+  text = text_of(grid, piece_size)
+  expect parse(text, "{fill}") == grid
+  expect not text.contains("nan")
 }

@@ -59,3 +59,12 @@ pub fn drawn(rows: [Str], flow: fn(Int, Int) -> Wind) -> Grid {
 
   tiled_with_gaps(places, width, rows.size)
 }
+
+// Gives a grid a fill. Each wind that has it for a component becomes a gap.
+pub fn with_fill(grid: Grid, fill: Int) -> Grid {
+  winds = grid.winds.map(sample => {
+    if sample.u == fill or sample.v == fill { Sample.gap() } else { sample }
+  })
+
+  Grid { ..grid, fill: i32(fill), winds }
+}

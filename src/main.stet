@@ -174,7 +174,12 @@ fn read_grid(path: Path) -> Grid {
 
   text = read_bytes(path)
   grid_text.parse(text) catch e {
-    fail Refused { message: "{path}: line {e.line_number}: {e.message}" }
+    message = match e {
+      grid_text.BadLine(line) => "{path}: line {line.line_number}: {line.message}"
+      grid_text.BadFill(bad) => "--fill: {bad.problem.message}"
+    }
+
+    fail Refused { message }
   }
 }
 

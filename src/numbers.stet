@@ -83,6 +83,18 @@ pub inline fn read(text: [u8], edit at: Size, decimals: Decimals) -> Component {
   i32(if is_negative { -value } else { value })
 }
 
+// Reads a word that's a component and nothing more.
+pub fn read_word(word: [u8], decimals: Decimals) -> Component {
+  claim if succeeds { value_of(word, decimals) == result }
+  claim if has_component(word, 0, word.size, decimals) { succeeds }
+  claim never panics
+
+  var at: Size = 0
+  value = read(word, edit at, decimals)
+  if at < word.size { fail Problem.not_a_number }
+  value
+}
+
 // Adds a run of digits to the end of `value`, and returns their count. It stops early once the
 // value is too large for a component.
 inline fn add_digits(

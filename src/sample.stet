@@ -27,6 +27,11 @@ pub inline fn Sample.wind(self) -> Wind? {
   if @is_gap() { none } else { Wind { u: @u, v: @v } }
 }
 
+// Whether this is a wind with `value` for either component.
+pub inline fn Sample.has(self, value: Component?) -> Bool {
+  value is some(number) and (@u == number or @v == number)
+}
+
 // The larger of the changes in the two components. It's only meant for two winds, or two gaps.
 pub inline fn Sample.distance(self, other: Sample) -> Int {
   claim if @wind() is some(a) and other.wind() is some(b) { result == wind.distance(a, b) }

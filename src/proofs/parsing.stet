@@ -27,12 +27,12 @@ proof fn begins_row(line: [u8], at: Int) {
   claim is_at_word(line, at, 0)
 }
 
-proof fn joins_pair(u: [u8], v: [u8], decimals: Decimals, sample: Sample) {
-  require spells_component(u, decimals, sample.wind()?.u),
-    spells_component(v, decimals, sample.wind()?.v)
+proof fn joins_pair(u: [u8], v: [u8], notation: Notation, sample: Sample) {
+  require spells_component(u, notation, sample.wind()?.u),
+    spells_component(v, notation, sample.wind()?.v)
 
   word = u + [','] + v
-  claim spells_wind(word, decimals, sample), every c in word { not c.is_space() }
+  claim spells_wind(word, notation, sample), every c in word { not c.is_space() }
 }
 
 proof fn reads_wind(
@@ -42,79 +42,81 @@ proof fn reads_wind(
   comma: Int,
   end: Int,
   next: Int,
-  decimals: Decimals,
+  notation: Notation,
   sample: Sample,
 ) {
   require is_at_word(line, start, x), start < comma < end, is_gap(line, end, next)
   require line[comma] == ',', next > end or end == line.size
-  require spells_component(line[start..comma], decimals, sample.wind()?.u)
-  require spells_component(line[comma + 1..end], decimals, sample.wind()?.v)
-  claim is_at_word(line, next, x + 1), spells_wind(line.word_list()[x], decimals, sample)
+  require spells_component(line[start..comma], notation, sample.wind()?.u)
+  require spells_component(line[comma + 1..end], notation, sample.wind()?.v)
+  claim is_at_word(line, next, x + 1), spells_wind(line.word_list()[x], notation, sample)
 
-  joins_pair(line[start..comma], line[comma + 1..end], decimals, sample)
+  joins_pair(line[start..comma], line[comma + 1..end], notation, sample)
   takes_word(line[start..], end - start)
 }
 
-spec fn is_outcome(problem: RowProblem?, line: [u8], decimals: Decimals, row: [Sample]) -> Bool {
+spec fn is_outcome(problem: RowProblem?, line: [u8], notation: Notation, row: [Sample]) -> Bool {
   opaque
   if problem is none {
-    spells_row(line, decimals, row)
+    spells_row(line, notation, row)
   } else {
-    not is_row(line, decimals, row.size)
+    not is_row(line, notation, row.size)
   }
 }
 
 // The rest shows that a good text is never refused.
-spec fn is_component(word: [u8], decimals: Decimals) -> Bool {
-  numbers.value_of(word, decimals) is some(value) and -max_component <= value <= max_component
+spec fn is_component(word: [u8], notation: Notation) -> Bool {
+  numbers.value_of(word, notation.decimals) is some(value)
+    and -max_component <= value <= max_component
+    and not is_missing(word, notation)
 }
 
-spec fn is_wind(word: [u8], decimals: Decimals) -> Bool {
+spec fn is_wind(word: [u8], notation: Notation) -> Bool {
   word.find(',') is some(comma)
-    and ((is_component(word[..comma], decimals) and is_component(word[comma + 1..], decimals))
-      or (is_nan(word[..comma]) and is_nan(word[comma + 1..])))
+    and ((is_component(word[..comma], notation) and is_component(word[comma + 1..], notation))
+      or (is_missing(word[..comma], notation) and is_missing(word[comma + 1..], notation)))
 }
 
 // Whether `read_component` would go from `start` to `end`.
-spec fn has_component(line: [u8], start: Int, end: Int, decimals: Decimals) -> Bool {
+spec fn has_component(line: [u8], start: Int, end: Int, notation: Notation) -> Bool {
   0 <= start <= end <= line.size
-    and (numbers.has_component(line, start, end, decimals) or is_nan(line[start..end]))
+    and (numbers.has_component(line, start, end, notation.decimals) or is_nan(line[start..end]))
 }
 
 proof fn nan_is_not_a_number(word: [u8], decimals: Decimals) {
   claim not is_nan(word) or numbers.value_of(word, decimals) is none
 }
 
-spec fn is_row(line: [u8], decimals: Decimals, width: Int) -> Bool {
+spec fn is_row(line: [u8], notation: Notation, width: Int) -> Bool {
   opaque
   (every c in line { c is ' ' | '\t' or not c.is_space() })
     and line.word_list().size == width
-    and every word in line.word_list() { is_wind(word, decimals) }
+    and every word in line.word_list() { is_wind(word, notation) }
 }
 
-proof fn finds_wind(line: [u8], x: Int, at: Int, decimals: Decimals, width: Int) {
+proof fn finds_wind(line: [u8], x: Int, at: Int, notation: Notation, width: Int) {
   require is_at_word(line, at, x), is_gap(line, at, at), x < width
 
   end = at + line[at..].word_end(0)
   comma = at + line[at..end].find_or_end(',')
-  claim if is_row(line, decimals, width) {
-    has_component(line, at, comma, decimals)
+  claim if is_row(line, notation, width) {
+    has_component(line, at, comma, notation)
       and comma < end
       and line[comma] == ','
-      and has_component(line, comma + 1, end, decimals)
-      and is_nan(line[at..comma]) == is_nan(line[comma + 1..end])
+      and has_component(line, comma + 1, end, notation)
+      and is_missing(line[at..comma], notation) == is_missing(line[comma + 1..end], notation)
       and (end == line.size or line[end] is ' ' | '\t')
   }
 
-  if not is_row(line, decimals, width) { return }
+  if not is_row(line, notation, width) { return }
   rest = line[at..]
   prove rest.word_list().size > 0
-  nan_is_not_a_number(line[at..comma], decimals)
+  nan_is_not_a_number(line[at..comma], notation.decimals)
 }
 
-proof fn spelled_row(line: [u8], decimals: Decimals, row: [Sample]) {
-  require spells_row(line, decimals, row)
-  claim is_row(line, decimals, row.size), line.size + 1 >= 4 * row.size
+proof fn spelled_row(line: [u8], notation: Notation, row: [Sample]) {
+  require spells_row(line, notation, row)
+  claim is_row(line, notation, row.size), line.size + 1 >= 4 * row.size
 
   words_take_room(line)
 }
@@ -149,30 +151,30 @@ proof fn spelled_grid(text: [u8], grid: Grid) {
   require spells(text, grid)
 
   lines = lines_of(text)
-  claim every y in 0..grid.height { is_row(lines[y + 1], grid.decimals, grid.width) }
+  claim every y in 0..grid.height { is_row(lines[y + 1], notation_of(grid), grid.width) }
   claim 4 * (grid.width * grid.height) <= text.size
 
   prove every i in 1..lines.size {
-    is_row(lines[i], grid.decimals, grid.width) and lines[i].size + 1 >= 4 * grid.width
+    is_row(lines[i], notation_of(grid), grid.width) and lines[i].size + 1 >= 4 * grid.width
   } by {
-    spelled_row(lines[i], grid.decimals, grid.row(i - 1))
+    spelled_row(lines[i], notation_of(grid), grid.row(i - 1))
   }
 
   lines_take_room(trimmed_end(text), 1, 4 * grid.width)
 }
 
-proof fn same_rows(line: [u8], decimals: Decimals, a: [Sample], b: [Sample]) {
-  require spells_row(line, decimals, a), spells_row(line, decimals, b)
+proof fn same_rows(line: [u8], notation: Notation, a: [Sample], b: [Sample]) {
+  require spells_row(line, notation, a), spells_row(line, notation, b)
   claim a == b
 }
 
 proof fn same_grids(text: [u8], a: Grid, b: Grid) {
-  require spells(text, a), spells(text, b)
+  require spells(text, a), spells(text, b), a.fill == b.fill
   claim a == b
 
   prove every i in 0..a.winds.size { a.winds[i] == b.winds[i] } by {
     (x, y) = (i % a.width, i / a.width)
-    same_rows(lines_of(text)[y + 1], a.decimals, a.row(y), b.row(y))
+    same_rows(lines_of(text)[y + 1], notation_of(a), a.row(y), b.row(y))
     prove a.row(y)[x] == b.row(y)[x]
   }
 }
@@ -180,7 +182,7 @@ proof fn same_grids(text: [u8], a: Grid, b: Grid) {
 proof fn texts_spell_one_grid(text: [u8]) {
   lines = lines_of(text)
   claim every a: Grid, b: Grid {
-    if spells(text, a) and spells(text, b) { a == b }
+    if spells(text, a) and spells(text, b) and a.fill == b.fill { a == b }
   } by {
     same_grids(text, a, b)
   }
@@ -188,7 +190,7 @@ proof fn texts_spell_one_grid(text: [u8]) {
   claim every grid: Grid {
     if spells(text, grid) {
       4 * (grid.width * grid.height) <= text.size
-        and every y in 0..grid.height { is_row(lines[y + 1], grid.decimals, grid.width) }
+        and every y in 0..grid.height { is_row(lines[y + 1], notation_of(grid), grid.width) }
     }
   } by {
     spelled_grid(text, grid)

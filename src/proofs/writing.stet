@@ -10,9 +10,9 @@ spec fn header_text(grid: Grid) -> [u8] {
     + signed_decimal(grid.decimals)
 }
 
-spec fn wind_text(sample: Sample, decimals: Decimals) -> [u8] {
-  wind = sample.wind() else return gap_text
-  numbers.numeral(wind.u, decimals) + [','] + numbers.numeral(wind.v, decimals)
+spec fn wind_text(sample: Sample, notation: Notation) -> [u8] {
+  wind = filled(sample, notation.fill).wind() else return gap_text
+  numbers.numeral(wind.u, notation.decimals) + [','] + numbers.numeral(wind.v, notation.decimals)
 }
 
 spec fn winds_text(grid: Grid, start: Int, end: Int) -> [u8] {
@@ -21,7 +21,7 @@ spec fn winds_text(grid: Grid, start: Int, end: Int) -> [u8] {
 
   if end == start { return [] }
   winds_text(grid, start, end - 1)
-    + wind_text(grid.winds[end - 1], grid.decimals)
+    + wind_text(grid.winds[end - 1], notation_of(grid))
     + [if end % grid.width == 0 { '\n' } else { ' ' }]
 }
 
@@ -59,41 +59,47 @@ proof fn header_is_spelled(grid: Grid) {
   prove header_text(grid) == "wind" + [' '] + (width + [' '] + (height + [' '] + decimals))
 }
 
-proof fn wind_is_spelled(sample: Sample, decimals: Decimals) {
-  claim is_word(wind_text(sample, decimals)),
-    spells_wind(wind_text(sample, decimals), decimals, sample)
+proof fn wind_is_spelled(sample: Sample, notation: Notation) {
+  require not sample.has(notation.fill)
+  claim is_word(wind_text(sample, notation)),
+    spells_wind(wind_text(sample, notation), notation, sample)
 
-  wind = sample.wind() else return joins_pair("nan", "nan", decimals, sample)
-  numbers.numeral_reads_back(wind.u, decimals)
-  joins_pair(numbers.numeral(wind.u, decimals), numbers.numeral(wind.v, decimals), decimals, sample)
+  wind = filled(sample, notation.fill).wind() else return joins_pair("nan", "nan", notation, sample)
+  numbers.numeral_reads_back(wind.u, notation.decimals)
+  joins_pair(
+    numbers.numeral(wind.u, notation.decimals),
+    numbers.numeral(wind.v, notation.decimals),
+    notation,
+    sample,
+  )
 }
 
 // The row from x on, without its line ending.
-spec fn row_text(row: [Sample], x: Int, decimals: Decimals) -> [u8] {
+spec fn row_text(row: [Sample], x: Int, notation: Notation) -> [u8] {
   require 0 <= x < row.size
   decreases row.size - x
 
-  word = wind_text(row[x], decimals)
-  if x + 1 == row.size { word } else { word + [' '] + row_text(row, x + 1, decimals) }
+  word = wind_text(row[x], notation)
+  if x + 1 == row.size { word } else { word + [' '] + row_text(row, x + 1, notation) }
 }
 
-proof fn row_has_words(row: [Sample], x: Int, decimals: Decimals) {
-  require 0 <= x < row.size
+proof fn row_has_words(row: [Sample], x: Int, notation: Notation) {
+  require 0 <= x < row.size, every sample in row { not sample.has(notation.fill) }
   decreases row.size - x
 
-  words = row_text(row, x, decimals).word_list()
-  claim is_line(row_text(row, x, decimals)), words.size == row.size - x
-  claim every i in x..row.size { spells_wind(words[i - x], decimals, row[i]) }
+  words = row_text(row, x, notation).word_list()
+  claim is_line(row_text(row, x, notation)), words.size == row.size - x
+  claim every i in x..row.size { spells_wind(words[i - x], notation, row[i]) }
 
-  wind_is_spelled(row[x], decimals)
-  if x + 1 < row.size { row_has_words(row, x + 1, decimals) }
+  wind_is_spelled(row[x], notation)
+  if x + 1 < row.size { row_has_words(row, x + 1, notation) }
 }
 
-proof fn row_is_spelled(row: [Sample], decimals: Decimals) {
-  require row.size > 0
-  claim is_line(row_text(row, 0, decimals)), spells_row(row_text(row, 0, decimals), decimals, row)
+proof fn row_is_spelled(row: [Sample], notation: Notation) {
+  require row.size > 0, every sample in row { not sample.has(notation.fill) }
+  claim is_line(row_text(row, 0, notation)), spells_row(row_text(row, 0, notation), notation, row)
 
-  row_has_words(row, 0, decimals)
+  row_has_words(row, 0, notation)
 }
 
 proof fn row_is_written(grid: Grid, x: Int, y: Int) {
@@ -101,7 +107,7 @@ proof fn row_is_written(grid: Grid, x: Int, y: Int) {
   decreases grid.width - x
 
   (at, end) = (y * grid.width + x, (y + 1) * grid.width)
-  claim winds_text(grid, at, end) == row_text(grid.row(y), x, grid.decimals) + ['\n']
+  claim winds_text(grid, at, end) == row_text(grid.row(y), x, notation_of(grid)) + ['\n']
 
   winds_text_splits(grid, at, at + 1, end)
   if x + 1 < grid.width { row_is_written(grid, x + 1, y) }
@@ -112,7 +118,7 @@ spec fn rows_text(grid: Grid, y: Int) -> [u8] {
   require 0 <= y < grid.height
   decreases grid.height - y
 
-  line = row_text(grid.row(y), 0, grid.decimals)
+  line = row_text(grid.row(y), 0, notation_of(grid))
   if y + 1 == grid.height { line } else { line + ['\n'] + rows_text(grid, y + 1) }
 }
 
@@ -133,10 +139,10 @@ proof fn rows_are_spelled(grid: Grid, y: Int) {
   text = rows_text(grid, y)
   claim text.size > 0, not text[text.size - 1].is_space(), text.line_list().size == grid.height - y
   claim every i in y..grid.height {
-    spells_row(text.line_list()[i - y], grid.decimals, grid.row(i))
+    spells_row(text.line_list()[i - y], notation_of(grid), grid.row(i))
   }
 
-  row_is_spelled(grid.row(y), grid.decimals)
+  row_is_spelled(grid.row(y), notation_of(grid))
   if y + 1 < grid.height { rows_are_spelled(grid, y + 1) }
 }
 
