@@ -5,7 +5,8 @@
 //   4 bytes   the height
 //   4 bytes   the rows in each band. The last band may have fewer
 //   4 bytes   the error limit, in units of the last decimal
-//   1 byte    the count of decimals
+//   1 byte    the count of decimals, plus 128 if the grid has a fill
+//   4 bytes   only if it has one, the fill, signed and in units of the last decimal
 //   …         the bands, each after its length as a varint. Each can be decoded alone
 //   4 bytes   a CRC-32 of all of the above
 import crc
@@ -13,13 +14,15 @@ import cursor
 import leb128
 import parallel
 import ./band
-import ./grid { Decimals, Grid, Side }
+import ./grid { Decimals, Grid, Side, avoids }
 import ./sample { Sample }
 import ./steps { MaxError }
+import ./wind { Component }
 
 part proofs/packed
 
 const magic = "SCP1"
+const fill_flag = 128
 
 pub table Problem | message: Str {
   not_packed      | "this isn't a packed field"
@@ -27,7 +30,14 @@ pub table Problem | message: Str {
   malformed       | "the packed field has a good checksum, but impossible contents"
 }
 
-data Header { width: Side, height: Side, band_rows: Side, max_error: MaxError, decimals: Decimals }
+data Header {
+  width: Side,
+  height: Side,
+  band_rows: Side,
+  max_error: MaxError,
+  decimals: Decimals,
+  fill: Component?,
+}
 
 fn Header.band_count(self) -> Int { @height.ceil_div(@band_rows) }
 
@@ -66,6 +76,7 @@ fn encode_in_bands(grid: Grid, max_error: MaxError, band_rows: Side) -> List<u8>
     band_rows,
     max_error,
     decimals: grid.decimals,
+    fill: grid.fill,
   }
 
   bands = parallel.filled_by(header.band_count(), i => encode_band(grid, header, i))
@@ -99,7 +110,12 @@ fn put_header(edit bytes: List<u8>, header: Header) {
   bytes.put_le32(u32(header.height))
   bytes.put_le32(u32(header.band_rows))
   bytes.put_le32(u32(header.max_error))
-  bytes.push(u8(header.decimals))
+  if header.fill is some(fill) {
+    bytes.push(u8(header.decimals + fill_flag))
+    bytes.put_le32(u32.wrap(fill))
+  } else {
+    bytes.push(u8(header.decimals))
+  }
 }
 
 pub fn decode(bytes: [u8]) -> Grid fails Problem {
@@ -140,7 +156,14 @@ fn decode_checked(bytes: [u8]) -> Grid {
   found = read_header(edit input)
   coded = read_bands(input.rest, found)
   winds = decode_bands(coded, found)
-  Grid { width: found.width, height: found.height, decimals: found.decimals, winds }
+  if not avoids(winds, found.fill) { fail Problem.malformed }
+  Grid {
+    width: found.width,
+    height: found.height,
+    decimals: found.decimals,
+    fill: found.fill,
+    winds,
+  }
 }
 
 fn read_header(edit input: cursor.Cursor) -> Header {
@@ -150,13 +173,19 @@ fn read_header(edit input: cursor.Cursor) -> Header {
     }
   }
 
-  Header {
-    width: Side.of(input.le32()) else fail Problem.malformed,
-    height: Side.of(input.le32()) else fail Problem.malformed,
-    band_rows: Side.of(input.le32()) else fail Problem.malformed,
-    max_error: MaxError.of(input.le32()) else fail Problem.malformed,
-    decimals: Decimals.of(input.u8()) else fail Problem.malformed,
+  width = Side.of(input.le32()) else fail Problem.malformed
+  height = Side.of(input.le32()) else fail Problem.malformed
+  band_rows = Side.of(input.le32()) else fail Problem.malformed
+  max_error = MaxError.of(input.le32()) else fail Problem.malformed
+  flagged = input.u8()
+  decimals = Decimals.of(flagged % fill_flag) else fail Problem.malformed
+  fill: Component? = if flagged >= fill_flag {
+    Component.of(i32.wrap(input.le32())) else fail Problem.malformed
+  } else {
+    none
   }
+
+  Header { width, height, band_rows, max_error, decimals, fill }
 }
 
 fn read_bands(bytes: [u8], header: Header) -> List<[u8]> {

@@ -1,5 +1,5 @@
 import codec
-import ./helpers { Small, arrow, stormy, tiled, tiled_with_gaps }
+import ./helpers { Small, arrow, stormy, tiled, tiled_with_gaps, with_fill }
 import ./wind { Wind }
 import ./rounding
 
@@ -80,15 +80,20 @@ fn first_version_grid() -> Grid {
   Grid { ..tiled(winds, 4, 6), decimals: 2 }
 }
 
+const first_version_lines: List<Text> = [
+  "5343503104000000060000000400000005000000023b18010fa3b5562a1edff57ed2feca758a601ce55d8de0",
+  "8d94800c051225844928476a1f7f60001459edf1889b2dde0ffe613485d14e709800000000271400ff3062cc",
+  "380b4b831e4d063e1fd4aaa000000008007045c10dff9000089db7ff137cff49a006ee2a25",
+]
+
 // If this fails, the files that people have kept can't be read. Give the new format a new magic.
 test "a file from the first version still decodes" {
-  lines = [
-    "5343503104000000060000000400000005000000023b18010fa3b5562a1edff57ed2feca758a601ce55d8de0",
-    "8d94800c051225844928476a1f7f60001459edf1889b2dde0ffe613485d14e709800000000271400ff3062cc",
-    "380b4b831e4d063e1fd4aaa000000008007045c10dff9000089db7ff137cff49a006ee2a25",
-  ]
+  bytes = codec.from_hex(first_version_lines.join("")) else panic("it's hex")
+  expect decode(bytes) == first_version_grid()
+}
 
-  expect decode(codec.from_hex(lines.join("")) else panic("it's hex")) == first_version_grid()
+test "a grid without a fill is packed as the first version packed it" {
+  expect codec.hex(encode_in_bands(first_version_grid(), 5, 4)) == first_version_lines.join("")
 }
 
 test "a band may be far taller than its grid" {
@@ -101,5 +106,24 @@ test "damage in any one band is refused, even under a good checksum" {
   first_band_end = 22 + Int(bytes[21])
   expect bytes[21] < 128 and first_band_end < bytes.size - 4
   bytes[each(first_band_end - 1, bytes.size - 5)] ^= 1
+  expect decode(with_new_checksum(bytes)) fails :malformed
+}
+
+test "a packed grid remembers its fill" (
+  winds: List<Wind?>,
+  fill: Component,
+  width: Small,
+  height: Small,
+  decimals: Decimals,
+  max_error: MaxError,
+) {
+  grid = Grid { ..with_fill(tiled_with_gaps(winds, width, height), fill), decimals }
+  expect decode(encode(grid, max_error)) == grid
+}
+
+test "a forged fill is refused if it's too large, or if a wind has it" {
+  var bytes = encode(with_fill(tiled([arrow(3, -4)], 2, 2), -9999), 0)
+  expect bytes[20..25] == [128, 0xf1, 0xd8, 0xff, 0xff]
+  bytes.store_le32(21, u32.wrap(each(1_000_000_000, -1_000_000_000, 3, -4)))
   expect decode(with_new_checksum(bytes)) fails :malformed
 }

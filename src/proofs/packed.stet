@@ -5,13 +5,17 @@ spec fn le32_bytes(n: u32) -> [u8] {
 }
 
 spec fn header_bytes(header: Header) -> [u8] {
-  claim result.size == 17
+  claim result.size == if header.fill is none { 17 } else { 21 }
 
   le32_bytes(u32(header.width))
     + le32_bytes(u32(header.height))
     + le32_bytes(u32(header.band_rows))
     + le32_bytes(u32(header.max_error))
-    + [u8(header.decimals)]
+    + if header.fill is some(fill) {
+      [u8(header.decimals + fill_flag)] + le32_bytes(u32.wrap(fill))
+    } else {
+      [u8(header.decimals)]
+    }
 }
 
 spec fn bands_from(bands: [List<u8>], i: Int) -> [u8] {
@@ -50,6 +54,7 @@ spec fn bands_hold(header: Header, bands: [List<u8>], grid: Grid) -> Bool {
   header.width == grid.width
     and header.height == grid.height
     and header.decimals == grid.decimals
+    and header.fill == grid.fill
     and bands.size == header.band_count()
     and every i in 0..bands.size { band_holds(header, i, bands[i], grid.winds) }
 }
