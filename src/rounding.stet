@@ -16,6 +16,7 @@ part proofs/rounding
 
 pub fn round(grid: Grid, max_error: MaxError) -> Grid {
   claim result.width == grid.width, result.height == grid.height, result.decimals == grid.decimals
+  claim result.fill == grid.fill
   claim keeps_gaps(grid.winds, result.winds)
   claim keeps_centers(grid.winds, result.winds, 0, grid.width)
   claim keeps_holes(grid, result, holes.find(grid))
@@ -31,6 +32,7 @@ pub fn round(grid: Grid, max_error: MaxError) -> Grid {
 fn round_in_stretches(grid: Grid, max_error: MaxError, stretch: Int) -> Grid {
   require stretch > 0
   claim result.width == grid.width, result.height == grid.height, result.decimals == grid.decimals
+  claim result.fill == grid.fill
   claim keeps_gaps(grid.winds, result.winds)
   claim keeps_centers(grid.winds, result.winds, 0, grid.width)
   claim keeps_holes(grid, result, holes.find(grid))
@@ -57,6 +59,7 @@ fn round_in_stretches(grid: Grid, max_error: MaxError, stretch: Int) -> Grid {
       reach,
       part.size - reach,
       max_error,
+      grid.fill,
     )
   })
 
@@ -70,14 +73,39 @@ fn round_in_stretches(grid: Grid, max_error: MaxError, stretch: Int) -> Grid {
     start = index * stretch
     end = min(start + stretch, winds.size)
     spec untouched = winds
-    round_span(edit winds, cares, 0, grid.width, start, min(start + reach, end), max_error)
+    round_span(
+      edit winds,
+      cares,
+      0,
+      grid.width,
+      start,
+      min(start + reach, end),
+      max_error,
+      grid.fill,
+    )
     proof rims.care_adds_up(grid.winds, untouched, winds, cares, grid.width)
     spec half_done = winds
-    round_span(edit winds, cares, 0, grid.width, max(start + reach, end - reach), end, max_error)
+    round_span(
+      edit winds,
+      cares,
+      0,
+      grid.width,
+      max(start + reach, end - reach),
+      end,
+      max_error,
+      grid.fill,
+    )
     proof rims.care_adds_up(grid.winds, half_done, winds, cares, grid.width)
   }
 
-  rounded = Grid { width: grid.width, height: grid.height, decimals: grid.decimals, winds }
+  rounded = Grid {
+    width: grid.width,
+    height: grid.height,
+    decimals: grid.decimals,
+    fill: grid.fill,
+    winds,
+  }
+
   proof rims.care_keeps_holes(grid, rounded, found, cares)
   rounded
 }
@@ -99,6 +127,7 @@ fn round_span(
   from: Size,
   to: Int,
   max_error: MaxError,
+  fill: Component?,
 ) {
   require to <= winds.size, cares.size == winds.size
   claim keeps_gaps(old winds, winds)
@@ -117,7 +146,7 @@ fn round_span(
     invariant is_within(old winds, winds, max_error)
     invariant has_had_care(old winds, winds, cares, width)
 
-    round_one(edit winds, cares, start, width, i, max_error)
+    round_one(edit winds, cares, start, width, i, max_error, fill)
   }
 }
 
@@ -128,6 +157,7 @@ inline fn round_one(
   width: Side,
   i: Int,
   max_error: MaxError,
+  fill: Component?,
 ) {
   require 0 <= i < winds.size, cares.size == winds.size
   claim keeps_gaps(old winds, winds)
@@ -152,7 +182,7 @@ inline fn round_one(
   }
 
   spec before = winds
-  winds[i] = Sample.of(round_within(wind, room, max_error))
+  winds[i] = Sample.of(round_within(wind, room, max_error, fill))
   proof moves_with_care(before, winds, cares, width, i, room)
 }
 
@@ -260,15 +290,18 @@ fn is_cell(i: Int, size: Size, start: Size, width: Side) -> Bool {
   i >= 0 and i + width + 1 < size and (start + i + 1) % width != 0
 }
 
-// Rounds a wind to the widest step that moves it no further than `room`.
-inline fn round_within(wind: Wind, room: Int, max_error: MaxError) -> Wind {
+// Rounds a wind to the widest step that moves it no further than `room`, and puts neither component
+// on the fill, where it would read as missing.
+inline fn round_within(wind: Wind, room: Int, max_error: MaxError, fill: Component?) -> Wind {
   require room >= 0
   claim distance(result, wind) <= room
+  claim if Sample.of(result).has(fill) { result == wind }
 
   for level in 0..30 {
     step = step_at(level, max_error)
     u = Component.of(nearest_count(wind.u, step) * step) else continue
     v = Component.of(nearest_count(wind.v, step) * step) else continue
+    if fill == u or fill == v { continue }
     if distance(Wind { u, v }, wind) <= room { return Wind { u, v } }
   }
 

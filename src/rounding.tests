@@ -1,6 +1,8 @@
 import random
 import ./comparison { compare }
-import ./helpers { Small, arrow, drawn, sample_of, stormy, tiled, tiled_with_gaps }
+import ./helpers {
+  Slight, Small, arrow, drawn, sample_of, stormy, tiled, tiled_with_gaps, with_fill,
+}
 
 fn expect_faithful(grid: Grid, max_error: MaxError, stretch: Int) {
   found = compare(grid, round_in_stretches(grid, max_error, stretch))
@@ -13,7 +15,7 @@ fn plainly_rounded(grid: Grid, max_error: MaxError) -> Grid {
   Grid {
     ..grid,
     winds: grid.winds.map(
-      sample => sample_of(sample.wind().map(wind => round_within(wind, max_error, max_error)))
+      sample => sample_of(sample.wind().map(wind => round_within(wind, max_error, max_error, none)))
     ),
   }
 }
@@ -123,4 +125,32 @@ test "a storm just outside a hole isn't rounded into it" {
 test "a hole on the edge holds no wind back, even with a calm on its rim" {
   grid = tiled_with_gaps([arrow(-13, -13), arrow(26, 26), none, none], 2, 2)
   expect round(grid, 5) == tiled_with_gaps([arrow(-11, -11), arrow(22, 22), none, none], 2, 2)
+}
+
+test "a wind that would be rounded to the fill takes a finer step" {
+  row = tiled([arrow(98, 31), arrow(31, 102), arrow(31, 31)], 3, 1)
+  expect round(row, 5) == tiled([arrow(99, 33), arrow(33, 99), arrow(33, 33)], 3, 1)
+  expect round(with_fill(row, 99), 5)
+    == with_fill(tiled([arrow(100, 30), arrow(30, 100), arrow(33, 33)], 3, 1), 99)
+}
+
+test "winds near the fill keep their centers, and none lands on it" (
+  seed: u32,
+  fill: Slight,
+  max_error: Small,
+  stretch: u8,
+) {
+  var rng = random.new(seed)
+  (spread, drift) = (2 + rng.below(40), rng.below(15))
+  winds = List.filled_by(14 * 14, _ => arrow(rng.below(spread) - drift, rng.below(spread) - drift))
+  grid = with_fill(tiled(winds, 14, 14), fill)
+  rounded = round_in_stretches(grid, max_error, Int(stretch) + 1)
+  expect rounded.fill == grid.fill
+  expect rounded.winds.all(sample => sample.u != fill and sample.v != fill)
+  expect_faithful(grid, max_error, Int(stretch) + 1)
+}
+
+test "a fill that's far from every wind changes no rounding" {
+  grid = stormy(40, 30)
+  expect round(with_fill(grid, -999_900), 50).winds == round(grid, 50).winds
 }
