@@ -15,18 +15,26 @@ import ./report
 import ./steps { MaxError }
 
 // Compresses a grid of winds without creating, erasing or changing its calm centers.
+// If a number marks the missing winds, give it to pack and compare, as in --fill -9999.
 type Command =
   // pack a grid, and compare its centers before and after
   | pack(grid: cli.File, packed: cli.File, PackOptions)
-  | unpack(packed: cli.File, grid: cli.File)    // write a packed field as a grid
-  | compare(before: cli.File, after: cli.File)  // compare the centers of two grids
+  | unpack(packed: cli.File, grid: cli.File)  // write a packed field as a grid
+  // compare the centers of two grids
+  | compare(before: cli.File, after: cli.File, CompareOptions)
 
 data PackOptions {
   max_error: Text,  // how far any wind component may move, in the grid's own unit, such as 0.25
+  fill: Text?,      // a number that marks a missing wind, such as -9999. unpack writes it back
+}
+
+data CompareOptions {
+  fill: Text?,  // a number that marks a missing wind in either grid, such as -9999
 }
 
 Command is cli.Cli
-PackOptions is cli.Cli { max_error as "-e --max-error LIMIT" }
+PackOptions is cli.Cli { max_error as "-e --max-error LIMIT", fill as "--fill VALUE" }
+CompareOptions is cli.Cli { fill as "--fill VALUE" }
 
 type Refused { message: Text }
 
@@ -47,19 +55,19 @@ fn main() -> u8 {
 
 fn run(command: Command) -> u8 {
   match command {
-    :pack(from, to, options) => pack(from.path(), to.path(), options.max_error)
+    :pack(from, to, options) => pack(from.path(), to.path(), options.max_error, options.fill)
     :unpack(from, to) => unpack(from.path(), to.path())
-    :compare(before, after) => return compare(before.path(), after.path())
+    :compare(before, after, options) => return compare(before.path(), after.path(), options.fill)
   }
 
   0
 }
 
-fn pack(from: Path, to: Path, limit: Str) {
+fn pack(from: Path, to: Path, limit: Str, fill: Str?) {
   // The bytes that are saved unpack to a grid that's faithful to the input, within the given limit.
   claim before io.save(path, bytes, _) {
-    path == to and any read_grid(source) returned given {
-      source == from and any most: MaxError {
+    path == to and any read_grid(source, _) returned given {
+      source == from and grid_text.spells_fill(fill, given) and any most: MaxError {
         numbers.is_limit(limit, given.decimals, most)
           and is_faithful(given, packed.decode(bytes), most)
       }
@@ -68,7 +76,7 @@ fn pack(from: Path, to: Path, limit: Str) {
 
   // The report compares the input with what the saved bytes unpack to.
   claim before report.write(found, first, second, _) {
-    read_grid(_) returned first
+    read_grid(_, _) returned first
       and any io.save(_, bytes, _) returned _ { packed.decode(bytes) == second }
       and found == comparison.compare(first, second)
   }
@@ -79,7 +87,7 @@ fn pack(from: Path, to: Path, limit: Str) {
   refuse_overwriting(from, to)
   refuse_printing_into(from)
   refuse_printing_into(to)
-  original = read_grid(from)
+  original = read_grid(from, fill)
   max_error = numbers.read_limit(limit, original.decimals) catch problem {
     reason = if problem is :not_a_number {
       "expected a number such as 0.25"
@@ -130,20 +138,23 @@ fn refuse_printing_into(path: Path) {
   }
 }
 
-fn compare(before_path: Path, after_path: Path) -> u8 {
+fn compare(before_path: Path, after_path: Path, fill: Str?) -> u8 {
   claim if succeeds {
-    any read_grid(a) returned first {
-      any read_grid(b) returned second {
+    any read_grid(a, _) returned first {
+      any read_grid(b, _) returned second {
         a == before_path and b == after_path and (result == 0) == keeps_every_center(first, second)
       }
     }
   }
 
-  // The report compares the two files in order, and their winds are counted in the same unit.
+  // The report compares the two files in order, with their winds in the same unit and the same
+  // fill.
   claim before report.write(found, first, second, _) {
-    read_grid(before_path) returned first
-      and read_grid(after_path) returned second
+    read_grid(before_path, _) returned first
+      and read_grid(after_path, _) returned second
       and first.decimals == second.decimals
+      and grid_text.spells_fill(fill, first)
+      and grid_text.spells_fill(fill, second)
       and keeps_gaps(first.winds, second.winds)
       and found == comparison.compare(first, second)
   }
@@ -152,8 +163,8 @@ fn compare(before_path: Path, after_path: Path) -> u8 {
 
   refuse_printing_into(before_path)
   refuse_printing_into(after_path)
-  before = read_grid(before_path)
-  after = read_grid(after_path)
+  before = read_grid(before_path, fill)
+  after = read_grid(after_path, fill)
   if not after.has_shape_of(before) {
     fail Refused { message: "the grids need the same width, height and decimals" }
   }
@@ -167,13 +178,15 @@ fn compare(before_path: Path, after_path: Path) -> u8 {
   if found.keeps_every_center() { 0 } else { centers_differ }
 }
 
-fn read_grid(path: Path) -> Grid {
+fn read_grid(path: Path, fill: Str?) -> Grid {
   claim if succeeds {
     any read_bytes(source) returned text { source == path and grid_text.spells(text, result) }
   }
 
+  claim if succeeds { grid_text.spells_fill(fill, result) }
+
   text = read_bytes(path)
-  grid_text.parse(text) catch e {
+  grid_text.parse(text, fill) catch e {
     message = match e {
       grid_text.BadLine(line) => "{path}: line {line.line_number}: {line.message}"
       grid_text.BadFill(bad) => "--fill: {bad.problem.message}"

@@ -168,11 +168,11 @@ test "whatever fails, an output is whole or isn't there" with scenarios {
   })
 }
 
-fn expect_comparison(before: Str, after: Str, expected: CommandResult) {
+fn expect_comparison(before: Str, after: Str, expected: CommandResult, options: Str = "") {
   with_tool(() => {
     write_file("before", before)
     write_file("after", after)
-    expect run_command("compare before after") == expected
+    expect run_command("compare before after{options}") == expected
   })
 }
 
@@ -357,4 +357,141 @@ test "compare refuses grids whose gaps differ, and names the first such place" w
     grids[1 - first],
     refusal("the grids need the same gaps, but only one has a wind at 2,0"),
   )
+}
+
+test "compare treats a gap that's marked by the fill like any other" with scenarios {
+  before = """
+    wind 6 4 1
+    2.5,2.0 3.0,0.5 3.0,-0.5 2.5,-2.0 2.0,-1.0 2.0,2.0
+    1.0,3.0 -9999,-9999 -9999.0,-9999 1.0,-3.0 0.5,-1.0 0.5,2.0
+    -1.0,3.0 -1.5,1.0 nan,-9999.0 -1.0,-3.0 -1.5,-1.0 -1.5,2.0
+    -2.5,2.0 -3.0,0.5 -3.0,-0.5 -2.5,-2.0 -2.0,-1.0 -2.0,2.0
+
+    """
+
+  after = """
+    wind 6 4 1
+    2.5,2.0 3.0,0.5 3.0,-0.5 2.5,-2.0 2.0,-1.0 2.0,2.0
+    1.0,3.0 nan,nan nan,nan 1.0,-3.0 0.5,-1.0 0.5,2.0
+    -1.0,3.0 -1.5,1.0 nan,nan -1.0,-3.0 -1.5,-1.0 -1.5,2.0
+    -2.5,2.0 -3.0,0.5 -3.0,-0.5 -2.5,-2.0 -2.0,-1.0 -2.0,2.0
+
+    """
+
+  expected = """
+    cell 4,1 upper: saddle at 4.333,1.250 -> saddle at 4.333,1.250
+    hole 1,1 to 2,2: index 1 -> index 1
+
+    triangles with              before     after
+    saddle                           1         1
+    any calm point                   1         1
+
+    2 kept exactly, 0 disturbed, 0 changed in type, 0 created, 0 erased
+    missing winds: 3
+    largest error: 0.0
+
+    """
+
+  expect_comparison(before, after, CommandResult { stdout: expected }, " --fill -9999")
+}
+
+test "the fill's negative is an ordinary number" with scenarios {
+  before = "wind 3 3 1\n-4.0,-4.0 -99.9,0.0 99.9,99.9\n0.0,-5.0 99.9,99.9 0.0,5.0\n99.9,99.9 5.0,0.0 4.0,4.0\n"
+  expected = """
+    hole 1,1 to 1,1: index 1 -> index 1
+
+    triangles with              before     after
+    any calm point                   0         0
+
+    0 kept exactly, 1 disturbed, 0 changed in type, 0 created, 0 erased
+    missing winds: 3
+    largest error: 0.4
+
+    """
+
+  after = before.replace("-99.9", "-99.5")
+  expect_comparison(before, after, CommandResult { exit_code: 1, stdout: expected }, " --fill 99.9")
+}
+
+test "without --fill, -9999 is an ordinary number" with scenarios {
+  expected = """
+    triangles with              before     after
+    any calm point                   0         0
+
+    0 kept exactly, 0 disturbed, 0 changed in type, 0 created, 0 erased
+    largest error: 3
+
+    """
+
+  expect_comparison(
+    "wind 3 1 0\n5,5 -9999,-9999 -9999,4\n",
+    "wind 3 1 0\n5,5 -9999,-9996 -9999,4\n",
+    CommandResult { stdout: expected },
+  )
+}
+
+test "compare finds the fill's gaps in the second grid too" with scenarios {
+  expect_comparison(
+    "wind 3 2 0\n5,5 5,5 5,5\nnan,nan 5,5 5,5\n",
+    "wind 3 2 0\n5,5 5,5 5,5\n-9999,-9999 5,5 -9999,-9999\n",
+    refusal("the grids need the same gaps, but only one has a wind at 2,1"),
+    " --fill -9999",
+  )
+}
+
+test "unpack writes the fill at every gap, with no option" with scenarios {
+  eye = """
+    wind 3 3 2
+    -7.13,-6.87 -9.41,0.23 -9999,-9999
+    0.37,-9.29 -9999.0,-9999.00 -0.19,9.53
+    nan,nan 9.67,-0.31 6.91,7.09
+
+    """
+
+  unpacked = """
+    wind 3 3 2
+    -7.13,-6.87 -9.41,0.23 -9999.00,-9999.00
+    0.37,-9.29 -9999.00,-9999.00 -0.19,9.53
+    -9999.00,-9999.00 9.67,-0.31 6.91,7.09
+
+    """
+
+  with_tool(() => {
+    write_file("eye", eye)
+    expect run_command("pack eye small -e 2 --fill -9999").exit_code == 0
+    expect run_command("unpack small out") == CommandResult {}
+    expect read_file("out") == unpacked
+  })
+}
+
+test "a light wind doesn't come back as a fill of 0" with scenarios {
+  with_tool(() => {
+    write_file("light", "wind 3 1 1\n0.2,-0.2 0,0 5.5,0.4\n")
+    expect run_command("pack light small -e 0.5 --fill 0").exit_code == 0
+    expect run_command("unpack small out") == CommandResult {}
+    expect read_file("out") == "wind 3 1 1\n0.3,-0.3 0.0,0.0 5.5,0.5\n"
+  })
+}
+
+test "pack refuses a wind with the fill for just one component" with scenarios {
+  with_tool(() => {
+    write_file("half", "wind 2 2 1\n1.0,1.0 -9999,-9999\n1.0,1.0 2.0,-9999\n")
+    expect run_command("pack half out -e 1 --fill -9999")
+      == refusal("half: line 3: a missing wind needs nan or the fill for both components")
+    expect read_file("out") is none
+  })
+}
+
+test "a fill that the grid couldn't have is refused by name" with scenarios {
+  command = each("pack grid out -e 1", "compare grid grid")
+  with_tool(() => {
+    write_file("grid", "wind 2 1 1\n1.0,1.0 2.0,2.0\n")
+    expect run_command("{command} --fill 99.99")
+      == refusal("--fill: a number has more decimals than the first line allows")
+    expect run_command("{command} --fill nan") == refusal("--fill: expected a number such as -12.5")
+    expect run_command("{command} --fill -999999999") == refusal(
+      "--fill: a number needs more than nine digits, counting all of the grid's decimals"
+    )
+    expect read_file("out") is none
+  })
 }

@@ -31,6 +31,7 @@ pub fn pack(grid: Grid, max_error: MaxError) -> Packing {
   }
 
   if not decoded.has_shape_of(grid) { panic("packing changed the grid's size or decimals") }
+  if decoded.fill != grid.fill { panic("packing changed the fill") }
   if grid.first_unshared_gap(decoded) is not none { panic("packing moved a gap") }
   found = comparison.compare(grid, decoded)
   if not found.keeps_every_center() { panic("packing changed a center") }

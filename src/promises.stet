@@ -13,6 +13,7 @@ pub spec fn is_faithful(original: Grid, unpacked: Grid, max_error: MaxError) -> 
   unpacked.width == original.width
     and unpacked.height == original.height
     and unpacked.decimals == original.decimals
+    and unpacked.fill == original.fill
     and keeps_gaps(original.winds, unpacked.winds)
     and keeps_every_center(original, unpacked)
     and keeps_types(original, unpacked)

@@ -33,3 +33,9 @@ expect_text err '/dev/stdout: the comparison would be printed into this file'
 
 expect_exit 0 "$PROGRAM" --help
 expect_text out usage
+expect_text out --fill
+
+for command in pack compare; do
+  expect_exit 0 "$PROGRAM" $command --help
+  expect_text out '--fill VALUE'
+done
