@@ -10,7 +10,7 @@
 import parallel
 import ./grid { Decimals, Grid, Side }
 import ./numbers
-import ./sample { Sample }
+import ./sample { Sample, missing }
 import ./wind { Component, Wind, max_component }
 
 part proofs/parsing, proofs/writing
@@ -245,7 +245,9 @@ inline fn read_component(line: [u8], edit at: Size, notation: Notation) -> Compo
     return none
   }
 
-  if notation.fill == value { none } else { value }
+  // No component is `missing`, so this is one test and not two.
+  if value == (notation.fill else missing) { return none }
+  value
 }
 
 fn end_of_nan(line: [u8], start: Size) -> Size? {
