@@ -13,25 +13,30 @@ PROGRAM = os.environ["PROGRAM"]
 OUTCOMES = ["kept exactly", "disturbed", "changed in type", "created", "erased"]
 
 
-def wind_text(wind):
-    return "%.2f,%.2f" % wind if wind else "nan,nan"
+def wind_text(wind, mark):
+    return "%.2f,%.2f" % wind if wind else f"{mark},{mark}"
 
 
-def read_wind(pair):
-    return None if pair == "nan,nan" else tuple(map(int, pair.split(",")))
+# A gap has to be spelled with `mark`, which is nan or the fill, and a wind mustn't have it.
+def read_wind(pair, mark):
+    parts = pair.split(",")
+    if parts == [mark, mark]:
+        return None
+    assert mark not in parts, pair
+    return tuple(int(part.replace(".", "")) for part in parts)
 
 
-def write_grid(path, width, height, wind_at):
+def write_grid(path, width, height, wind_at, mark="nan"):
     with open(path, "w") as file:
         file.write(f"wind {width} {height} 2\n")
         for y in range(height):
-            file.write(" ".join(wind_text(wind_at(x, y)) for x in range(width)) + "\n")
+            file.write(" ".join(wind_text(wind_at(x, y), mark) for x in range(width)) + "\n")
 
 
-def read_grid(path):
+def read_grid(path, mark="nan"):
     with open(path) as file:
-        lines = file.read().replace(".", "").splitlines()[1:]
-    return [[read_wind(pair) for pair in line.split()] for line in lines]
+        lines = file.read().splitlines()[1:]
+    return [[read_wind(pair, mark) for pair in line.split()] for line in lines]
 
 
 def edge_is_calm(a, b):
@@ -188,9 +193,10 @@ def check_report(report, before, after, hidden_before, hidden_after):
     return counts, hole_counts
 
 
-def check(name, width, height, wind_at, limits):
-    write_grid("grid", width, height, wind_at)
-    before = read_grid("grid")
+def check(name, width, height, wind_at, limits, fill=None):
+    mark, options = (fill, ["--fill", fill]) if fill else ("nan", [])
+    write_grid("grid", width, height, wind_at, mark)
+    before = read_grid("grid", mark)
     centers = calm_points(before)
     assert centers, f"{name} has no centers to keep"
     hidden = hidden_centers(before)
@@ -198,10 +204,10 @@ def check(name, width, height, wind_at, limits):
     assert hidden or not missing, f"{name} has no hidden centers to keep"
 
     for limit in limits:
-        pack = [PROGRAM, "pack", "grid", "packed", "--max-error", limit]
+        pack = [PROGRAM, "pack", "grid", "packed", "--max-error", limit, *options]
         report = subprocess.check_output(pack, text=True).splitlines()
         subprocess.check_call([PROGRAM, "unpack", "packed", "unpacked"])
-        after = read_grid("unpacked")
+        after = read_grid("unpacked", mark)
         case = f"{name} at {limit}"
 
         assert [len(row) for row in after] == [width] * height, case
@@ -219,6 +225,8 @@ def check(name, width, height, wind_at, limits):
         assert f"largest error: {error / 100:.2f}" in report, case
         assert (report[-3] == f"missing winds: {missing}") == (missing > 0), case
         check_report(report, centers, centers, hidden, hidden)
+        compare = [PROGRAM, "compare", "grid", "unpacked", *options]
+        assert subprocess.check_output(compare, text=True).splitlines() == report[:-1], case
 
 
 # Compares a grid with a copy in which every fifth wind is another, as a careless coder might give.
@@ -275,6 +283,14 @@ def gusts(_x, _y):
     return rng.randint(-30, 60) / 100, rng.randint(-40, 40) / 100
 
 
+def gusts_without(fill):
+    def wind_at(x, y):
+        wind = gusts(x, y)
+        return None if float(fill) in wind else wind
+
+    return wind_at
+
+
 # The first is large enough for several stretches and two bands.
 check("eddies", 520, 520, eddies, ["0.5"])
 check("calm land", 90, 70, with_calm_land, ["0.019", "1", "50"])
@@ -292,3 +308,7 @@ assert all(counts[title] > 0 for title in OUTCOMES)
 for share in (0.2, 0.4):
     _, counts = check_spoiled(100, 150, with_gaps(light_and_variable, share))
     assert all(counts[title] > 0 for title in OUTCOMES)
+
+# All but the first of these fills are among the winds, on a step that they're rounded to.
+for fill in ("-9999.00", "0.00", "0.41", "-0.07"):
+    check(f"fill {fill}", 60, 60, with_gaps(gusts_without(fill), 0.1), ["0.03", "0.2", "1"], fill)
