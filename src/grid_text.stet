@@ -8,7 +8,7 @@
 // A grid may have a fill, such as -9999, which is read as a nan is and written in its place. The
 // text doesn't say what it is.
 import parallel
-import ./grid { Decimals, Grid, Side }
+import ./grid { Decimals, Grid, Side, avoids }
 import ./numbers
 import ./sample { Sample, missing }
 import ./wind { Component, Wind, max_component }
@@ -148,6 +148,7 @@ pub fn parse(text: [u8], fill_word: Str? = none) -> Grid fails BadLine | BadFill
     }
   }
 
+  proof rows_avoid_fill(lines, notation, winds, width, height)
   Grid { width, height, decimals, fill, winds }
 }
 
@@ -269,6 +270,13 @@ inline fn skip_spaces(line: [u8], edit at: Size) -> Bool {
   at > start
 }
 
+// Whether `plain` has no fill and no gaps, but a wind of `fill` wherever `grid` has a gap.
+spec fn shows_fill(plain: Grid, grid: Grid, fill: Component) -> Bool {
+  plain.has_shape_of(grid) and plain.fill is none and every i in 0..grid.winds.size {
+    plain.winds[i].wind() == (grid.winds[i].wind() else Wind { u: fill, v: fill })
+  }
+}
+
 const pieces_at_once = 16
 
 // Passes the text to `add` a piece at a time, so that it's never all in memory. The result is for
@@ -280,6 +288,11 @@ pub fn write<E>(
 ) -> ProofOnly<List<u8>> {
   require 1 <= piece_size <= 1 << 32
   claim if succeeds { spells(result, grid) }
+
+  // A program that knows nothing of gaps reads the fill at each one, so there's never a nan.
+  claim if succeeds and grid.fill is some(fill) {
+    any plain: Grid { spells(result, plain) and shows_fill(plain, grid, fill) }
+  }
 
   var sent: ProofOnly<List<u8>> = proof_only([])
   send("wind {grid.width} {grid.height} {grid.decimals}\n", add, edit sent)
@@ -305,6 +318,7 @@ pub fn write<E>(
   }
 
   proof text_spells_grid(grid)
+  proof text_shows_fill(grid)
   sent
 }
 

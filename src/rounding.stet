@@ -3,10 +3,10 @@
 //
 // Winds are rounded in place, one at a time. So each one's leeway is measured against what its
 // neighbors are now, and it may use all of it.
-import ./grid { Grid, Side }
+import ./grid { Grid, Side, avoids }
 import ./holes
 import ./leeway { leeway }
-import ./promises { is_within, keeps_centers, keeps_gaps, keeps_holes }
+import ./promises { is_on_east_edge, is_within, keeps_cell, keeps_centers, keeps_gaps, keeps_holes }
 import ./rims { Care, has_had_care, is_opposite, keeps_side, may_move }
 import ./sample { Sample, missing }
 import ./steps { MaxError, nearest_count, step_at }
@@ -46,7 +46,7 @@ fn round_in_stretches(grid: Grid, max_error: MaxError, stretch: Int) -> Grid {
   // Each core leaves the ends of its stretch alone, so that no two of them share a triangle.
   var winds = copy grid.winds
   winds.parallel_chunks(stretch, (start, edit part) => {
-    invariant has_had_care(grid.winds, winds, cares, grid.width)
+    invariant has_had_care(grid.winds, winds, cares, grid.width), avoids(winds, grid.fill)
     invariant every i in 0..winds.size {
       if i >= start or is_near_an_end(i, winds.size, stretch, reach) { winds[i] == grid.winds[i] }
     }
@@ -65,7 +65,7 @@ fn round_in_stretches(grid: Grid, max_error: MaxError, stretch: Int) -> Grid {
 
   // The ends are then rounded by one core.
   for index in 0..winds.size.ceil_div(stretch) {
-    invariant has_had_care(grid.winds, winds, cares, grid.width)
+    invariant has_had_care(grid.winds, winds, cares, grid.width), avoids(winds, grid.fill)
     invariant every i in index * stretch..winds.size {
       if is_near_an_end(i, winds.size, stretch, reach) { winds[i] == grid.winds[i] }
     }
@@ -133,6 +133,7 @@ fn round_span(
   claim keeps_gaps(old winds, winds)
   claim keeps_centers(old winds, winds, start, width)
   claim has_had_care(old winds, winds, cares, width)
+  claim if avoids(old winds, fill) { avoids(winds, fill) }
   claim is_within(old winds, winds, max_error)
   claim every k in 0..winds.size {
     if k < from or k >= to { winds[k] == (old winds)[k] }
@@ -145,6 +146,7 @@ fn round_span(
     // No wind moves twice.
     invariant is_within(old winds, winds, max_error)
     invariant has_had_care(old winds, winds, cares, width)
+    invariant if avoids(old winds, fill) { avoids(winds, fill) }
 
     round_one(edit winds, cares, start, width, i, max_error, fill)
   }
@@ -163,6 +165,7 @@ inline fn round_one(
   claim keeps_gaps(old winds, winds)
   claim keeps_centers(old winds, winds, start, width)
   claim has_had_care(old winds, winds, cares, width)
+  claim if avoids(old winds, fill) { avoids(winds, fill) }
   claim winds[i].distance((old winds)[i]) <= max_error
   claim every k in 0..winds.size {
     if k != i { winds[k] == (old winds)[k] }
@@ -183,6 +186,7 @@ inline fn round_one(
 
   spec before = winds
   winds[i] = Sample.of(round_within(wind, room, max_error, fill))
+  proof move_keeps_centers(before, winds, start, width, i, room)
   proof moves_with_care(before, winds, cares, width, i, room)
 }
 

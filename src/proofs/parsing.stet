@@ -163,6 +163,31 @@ proof fn spelled_grid(text: [u8], grid: Grid) {
   lines_take_room(trimmed_end(text), 1, 4 * grid.width)
 }
 
+proof fn row_avoids_fill(line: [u8], notation: Notation, row: [Sample]) {
+  require spells_row(line, notation, row)
+  claim every x in 0..row.size { not row[x].has(notation.fill) }
+}
+
+proof fn rows_avoid_fill(
+  lines: [[u8]],
+  notation: Notation,
+  winds: [Sample],
+  width: Side,
+  height: Side,
+) {
+  require lines.size == height + 1, winds.size == width * height
+  require every y in 0..height {
+    spells_row(lines[y + 1], notation, winds[y * width..(y + 1) * width])
+  }
+
+  claim every i in 0..winds.size { not winds[i].has(notation.fill) } by {
+    (x, y) = (i % width, i / width)
+    row = winds[y * width..(y + 1) * width]
+    row_avoids_fill(lines[y + 1], notation, row)
+    prove not row[x].has(notation.fill)
+  }
+}
+
 proof fn same_rows(line: [u8], notation: Notation, a: [Sample], b: [Sample]) {
   require spells_row(line, notation, a), spells_row(line, notation, b)
   claim a == b

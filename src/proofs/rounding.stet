@@ -41,3 +41,73 @@ proof fn moves_with_care(
     and every way in 0..6 { has_room_beside(room, wind, before, cares, width, i, way) }
   claim has_had_care(before, after, cares, width)
 }
+
+// Whether only the wind at i has moved, and no further than its triangles allow.
+spec fn is_safe_move(
+  before: [Sample],
+  after: [Sample],
+  start: Size,
+  width: Side,
+  i: Int,
+  room: MaxError,
+) -> Bool {
+  0 <= i < before.size <= Size.max_items()
+    and after.size == before.size
+    and (every k in 0..before.size { k == i or after[k] == before[k] })
+    and not after[i].is_gap()
+    and after[i].distance(before[i]) <= room
+    and before[i].wind() is some(wind)
+    and (is_steady(before, width, i, room)
+      or room <= room_in_triangles(wind, before, start, width, i))
+}
+
+proof fn move_keeps_cell(
+  before: [Sample],
+  after: [Sample],
+  start: Size,
+  width: Side,
+  i: Int,
+  room: MaxError,
+  cell: Int,
+) {
+  require is_safe_move(before, after, start, width, i, room)
+  require 0 <= cell < before.size - width - 1, not is_on_east_edge(start + cell, width)
+  claim keeps_cell(before, after, cell, width)
+
+  // The wind may be at any of the cell's four corners.
+  prove if i == cell { keeps_cell(before, after, cell, width) } by {
+    cases is_steady(before, width, i, room)
+  }
+
+  prove if i == cell + 1 { keeps_cell(before, after, cell, width) } by {
+    cases is_steady(before, width, i, room)
+  }
+
+  prove if i == cell + width { keeps_cell(before, after, cell, width) } by {
+    cases is_steady(before, width, i, room)
+  }
+
+  prove if i == cell + width + 1 { keeps_cell(before, after, cell, width) } by {
+    cases is_steady(before, width, i, room)
+  }
+}
+
+proof fn move_keeps_centers(
+  before: [Sample],
+  after: [Sample],
+  start: Size,
+  width: Side,
+  i: Int,
+  room: MaxError,
+) {
+  require is_safe_move(before, after, start, width, i, room)
+  claim keeps_centers(before, after, start, width)
+
+  prove every cell in 0..before.size - width - 1 {
+    if not is_on_east_edge(start + cell, width) { keeps_cell(before, after, cell, width) }
+  } by {
+    if not is_on_east_edge(start + cell, width) {
+      move_keeps_cell(before, after, start, width, i, room, cell)
+    }
+  }
+}

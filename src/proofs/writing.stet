@@ -159,3 +159,24 @@ proof fn text_spells_grid(grid: Grid) {
   prove trimmed_end(text) == trimmed
   one_more_line(header_text(grid), rows_text(grid, 0))
 }
+
+proof fn same_winds_text(plain: Grid, grid: Grid, fill: Component, end: Int) {
+  require grid.fill == fill, shows_fill(plain, grid, fill), 0 <= end <= grid.winds.size
+  decreases end
+  claim winds_text(plain, 0, end) == winds_text(grid, 0, end)
+
+  if end > 0 { same_winds_text(plain, grid, fill, end - 1) }
+}
+
+proof fn text_shows_fill(grid: Grid) {
+  text = header_text(grid) + ['\n'] + winds_text(grid, 0, grid.winds.size)
+  claim if grid.fill is some(fill) {
+    any plain: Grid { spells(text, plain) and shows_fill(plain, grid, fill) }
+  }
+
+  value = grid.fill else return
+  shown = Grid { ..grid, fill: none, winds: grid.winds.map(sample => filled(sample, value)) }
+  same_winds_text(shown, grid, value, grid.winds.size)
+  text_spells_grid(shown)
+  prove spells(text, shown) and shows_fill(shown, grid, value)
+}
