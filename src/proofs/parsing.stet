@@ -83,10 +83,6 @@ spec fn has_component(line: [u8], start: Int, end: Int, notation: Notation) -> B
     and (numbers.has_component(line, start, end, notation.decimals) or is_nan(line[start..end]))
 }
 
-proof fn nan_is_not_a_number(word: [u8], decimals: Decimals) {
-  claim not is_nan(word) or numbers.value_of(word, decimals) is none
-}
-
 spec fn is_row(line: [u8], notation: Notation, width: Int) -> Bool {
   opaque
   (every c in line { c is ' ' | '\t' or not c.is_space() })
@@ -111,7 +107,6 @@ proof fn finds_wind(line: [u8], x: Int, at: Int, notation: Notation, width: Int)
   if not is_row(line, notation, width) { return }
   rest = line[at..]
   prove rest.word_list().size > 0
-  nan_is_not_a_number(line[at..comma], notation.decimals)
 }
 
 proof fn spelled_row(line: [u8], notation: Notation, row: [Sample]) {
@@ -184,7 +179,6 @@ proof fn rows_avoid_fill(
     (x, y) = (i % width, i / width)
     row = winds[y * width..(y + 1) * width]
     row_avoids_fill(lines[y + 1], notation, row)
-    prove not row[x].has(notation.fill)
   }
 }
 

@@ -178,5 +178,4 @@ proof fn text_shows_fill(grid: Grid) {
   shown = Grid { ..grid, fill: none, winds: grid.winds.map(sample => filled(sample, value)) }
   same_winds_text(shown, grid, value, grid.winds.size)
   text_spells_grid(shown)
-  prove spells(text, shown) and shows_fill(shown, grid, value)
 }
