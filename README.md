@@ -67,16 +67,34 @@ which is a larger share of a field that packs to almost nothing. At 5,424 by 5,4
 million small holes packed in 5 s, and one with a single mazelike hole in 6 to 10 s. Versions from
 before there were gaps refuse a packed file that has them.
 
+## Gaps that are marked by a number
+
+If your grids mark a missing wind with a number, give it to `pack` and `compare` as `--fill VALUE`:
+
+    $ ./stormpack pack swath.txt swath.scp --max-error 0.5 --fill -9999
+    $ ./stormpack unpack swath.scp unpacked.txt
+    $ ./stormpack compare swath.txt unpacked.txt --fill -9999
+
+A component that equals VALUE is then missing, as `nan` still is. A wind needs both of its components
+missing, or neither. VALUE may be any number that the grid could have as a component, and without the
+option it's an ordinary number. The packed file remembers it, and `unpack` writes it at every gap with
+the grid's decimals, as in `-9999.00,-9999.00`. Versions from before there were fills refuse such a file.
+
+No component is rounded to the fill, where it would read as missing. So a fill that's far from every
+wind adds just four bytes, but one among the winds, such as 0, makes those near it take finer steps.
+With a fill of 0, one made-up field packed three quarters larger, and a steady westerly over 20 times
+larger, though still smaller than at a limit of 0.
+
 ## How sure it is
 
 The proofs are about every input, on a machine that has enough memory. src/promises.stet has their
 main terms, and `stet prove --list-claims` lists them. From nothing, they take about three minutes.
 
 **Proved:**
-- The bytes that `pack` saves unpack to a grid with the input's size and decimals, in which exactly the
-  same triangles have calm points, and the winds at their corners haven't changed at all. So no center
-  moves or changes its type, and borderline ones are exact. No component is further off than the limit
-  that you typed.
+- The bytes that `pack` saves unpack to a grid with the input's size, decimals and fill, in which exactly
+  the same triangles have calm points, and the winds at their corners haven't changed at all. So no
+  center moves or changes its type, and borderline ones are exact. No component is further off than the
+  limit that you typed.
 - In that grid, every gap is still a gap and every wind a wind. Each hole has the same index, or is
   still borderline, unless it's on the grid's edge. If it hides a center, no wind on its rim has changed.
 - Two gaps are in one hole exactly when a chain of neighboring gaps joins them, except that holes on
@@ -85,9 +103,10 @@ main terms, and `stet prove --list-claims` lists them. From nothing, they take a
 - It's called a saddle exactly when the wind turns against a walk around the triangle, and flow then
   both approaches it and departs. It's a swirl exactly when the wind passes it on one side everywhere,
   and that side gives its direction. Inflow or outflow follows the air that crosses the triangle's sides.
-- A text is accepted exactly when it spells a grid, and is read as that grid. The limit is read
-  exactly, and rounded down to the grid's last decimal.
+- A text is accepted exactly when it spells a grid, with the fill if you gave one, and is read as that
+  grid. The fill and the limit are read exactly, and the limit is rounded down to the grid's last decimal.
 - Decoding undoes encoding, for any grid. The pieces of text that `unpack` makes spell the decoded grid.
+  If it has a fill, they have that number at every gap and in no wind, and never have `nan`.
 - A comparison's counts of triangles and of gaps, its list of triangles and its largest error are right,
   though it skips most cells. It lists just the holes that hide a center, in order, and is right about
   each one's box, what it hides, and whether its rim changed. `pack` compares the input with what the
@@ -111,7 +130,8 @@ compiler.
 - That `unpack`'s pieces and `pack`'s bytes reach the output, with nothing added. That an output file is
   whole or isn't there, and never lands in an input or in another output.
 - That a damaged file is refused, and the words and line numbers of a refusal.
-- That files from the first version still decode. The proofs only tie the encoder to the decoder.
+- That files from the first version still decode, and that a grid without a fill is packed as it was.
+  The proofs only tie the encoder to the decoder.
 - That rounding is as coarse as it should be, and so that files are small. That large grids take
   seconds.
 
