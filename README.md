@@ -91,30 +91,32 @@ The proofs are about every input, on a machine that has enough memory. src/promi
 main terms, and `stet prove --list-claims` lists them. From nothing, they take about three minutes.
 
 **Proved:**
-- The bytes that `pack` saves unpack to a grid with the input's size, decimals and fill, in which exactly
-  the same triangles have calm points, and the winds at their corners haven't changed at all. So no
-  center moves or changes its type, and borderline ones are exact. No component is further off than the
-  limit that you typed.
-- In that grid, every gap is still a gap and every wind a wind. Each hole has the same index, or is
-  still borderline, unless it's on the grid's edge. If it hides a center, no wind on its rim has changed.
+- The bytes that `pack` saves unpack to a grid with the input's size, decimals and fill. No component is
+  further off than the limit that you typed. Every gap is still a gap, and every wind a wind.
+- In that grid, exactly the same triangles have calm points, and the winds at their corners haven't
+  changed at all. So no center in a triangle moves or changes its type, even a borderline one.
+- Each hole that's clear of the grid's edge keeps its index, or stays borderline. If it's a hole that
+  the comparison lists, no wind on its rim has changed. The rims of other holes may be rounded.
 - Two gaps are in one hole exactly when a chain of neighboring gaps joins them, except that holes on
   the grid's edge may be taken together.
-- A whole triangle has a calm point exactly when some weighted average of its three winds is zero.
-- It's called a saddle exactly when the wind turns against a walk around the triangle, and flow then
-  both approaches it and departs. It's a swirl exactly when the wind passes it on one side everywhere,
-  and that side gives its direction. Inflow or outflow follows the air that crosses the triangle's sides.
-- A text is accepted exactly when it spells a grid, with the fill if you gave one, and is read as that
-  grid. The fill and the limit are read exactly, and the limit is rounded down to the grid's last decimal.
-- Decoding undoes encoding, for any grid. The pieces of text that `unpack` makes spell the decoded grid.
-  If it has a fill, they have that number at every gap and in no wind, and never have `nan`.
-- A comparison's counts of triangles and of gaps, its list of triangles and its largest error are right,
-  though it skips most cells. It lists just the holes that hide a center, in order, and is right about
-  each one's box, what it hides, and whether its rim changed. `pack` compares the input with what the
-  saved bytes unpack to, and `compare` its first file with its second, and only if their gaps are the
-  same. Two grids pass exactly when every center, in a triangle or a hole, was kept exactly and none was
-  created.
-- No command panics, whatever its input, even a forged file with a good checksum. Packing, decoding and
-  comparing always end.
+- A triangle with no missing corner has a calm point exactly when some weighted average of its three
+  winds is zero.
+- That point is called a saddle exactly when the wind turns clockwise as you walk counterclockwise around
+  the triangle. Flow then both approaches it and departs. It's a swirl exactly when the wind goes around
+  it the same way on every side, and it's named for that direction. It's an inflow or a sink if more air
+  enters the triangle than leaves, and an outflow or a source if less does.
+- A text is accepted exactly when it's a well-formed grid, and the fill, if you gave one, is a number that
+  the grid could have. Its winds, its gaps and the fill are read exactly. The limit is rounded down to
+  the grid's last decimal.
+- The text that `unpack` makes has exactly the winds and gaps that were stored. If there's a fill, the
+  text has that number at every gap and in no wind, and never has `nan`.
+- `pack` compares its input with what the saved bytes unpack to. `compare` compares its first file with
+  its second, and only if their gaps are the same.
+- A comparison's counts of triangles and of gaps, its list of triangles and its largest error are right.
+  It lists just the holes that "Gaps" above says it does, in order, and is right about each one's box,
+  its index, and whether its rim changed.
+- `compare` finds that two grids agree exactly when no center was created, and no wind changed around a
+  triangle with a calm point or a listed hole. Other winds may differ by any amount.
 
 **Checked on every run as well:** `pack` decodes the bytes that it's about to save, and compares them
 with the original. It's proved that this check passes, so it only stops a fault of the machine or the
@@ -123,11 +125,12 @@ compiler.
 **Only tested:**
 - Turning a comparison into the report's lines, including its words, its places and its "(borderline)"
   marks. test/independent.py checks those and the whole round trip with geometry of its own.
-- That an index is the count of the wind's turns. The proofs take it to be how often the wind swings
-  past due east on the rim's sides, and share the list of those sides with the code. That script finds
-  rims from the triangles, and adds up angles. It also checks which outcome a hole is counted under.
+- Which sides make up a hole's rim, and that its index is the count of the wind's turns. Every proof
+  about a rim takes its sides from the code, and takes an index to be the wind's counterclockwise swings
+  past due east, less its clockwise ones. The same script finds rims from the triangles, and adds up
+  angles. It also checks whether a hole that changed counts as disturbed, changed in type, created or erased.
 - Reading the command line and the files, that a command doesn't refuse good input, and its exit code.
-- That `unpack`'s pieces and `pack`'s bytes reach the output, with nothing added. That an output file is
+- That `unpack`'s text and `pack`'s bytes reach the output, with nothing added. That an output file is
   whole or isn't there, and never lands in an input or in another output.
 - That a damaged file is refused, and the words and line numbers of a refusal.
 - That files from the first version still decode, and that a grid without a fill is packed as it was.
