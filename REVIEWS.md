@@ -58,3 +58,52 @@ These follow the rules as they're written, but could hurt a user.
 - Grids of 5,424 by 5,424 that were smooth, pure noise, all calm and all gaps, and grids of about as many
   winds in one column or two rows. The slowest took 10 s, and the largest 1.3 GB.
 - Twelve packs without `--fill` gave the same reports, bytes and text as the program at 9d70455.
+
+## 2027-01-09, at a6afa9d
+The code hasn't changed since the review above, so its two bugs are still open. This one looked
+elsewhere, and found no wrong wind, center, gap or report, and no panic. It found one more small bug.
+
+### Bugs
+**1. `unpack` reports a failure after it has written the whole grid to a file with no name.** That's
+what a caller gets from Python's `tempfile.TemporaryFile()` or `os.memfd_create`. With README.md's
+storm.scp:
+
+    exec 3> out; rm out
+    ./stormpack unpack storm.scp /dev/fd/3; echo $?; cat /dev/fd/3
+
+NOTES.md says that /dev/fd/3 "is written directly", and every byte does arrive, so it should exit with 0.
+It exits with 2 and "/dev/fd/3: no such file or folder", after two warnings that the writes may be lost.
+`pack` succeeds with such an output, and so does `unpack` with `/dev/stdout >&3`.
+
+### For the owner to decide
+No rule forbids these, but they could hurt a user.
+- **Packing an unpacked grid again, at the same limit, moves its winds again.** A noisy 600 by 600 field
+  that was packed twice at 0.5 ended up 0.75 from the original, while each report said 0.50. Four more
+  rounds added nothing to that, and its centers were kept. In the grid with rows `-2.0,0.7 0.1,-1.6` and
+  `1.4,-0.9 -1.1,0.2`, the 0.7 becomes 0.5 and then 0.0. README.md doesn't warn of it.
+- **Centers between tiles aren't protected.** A light, noisy 600 by 600 field was packed at 0.5 as a north
+  half and a south half. Joined again, it had 7 centers created, 3 disturbed and 1 changed in type. Nor
+  are there cells between the last column and the first, where a grid of the whole globe has its seam.
+- **An interrupted `unpack` leaves a large hidden file.** After Ctrl-C's signal, SIGTERM or SIGHUP, over
+  200 MB of a full-size grid stayed in `.NAME.….saving~`. A later save to that same name removes it, but
+  one to another name doesn't.
+- **Two odd files are refused, with exit code 2.** One is /dev/stdin when it's a socket, as some callers'
+  "pipes" are. The other is a link to /dev/null as `unpack`'s output, which `pack` accepts.
+
+### What was tried
+- 150 grids with up to 99% gaps, most of them sized to cross the bands, stretches and pieces that cores
+  share. A limit of 0 gave the text back byte for byte, one core gave the same bytes as four, a far fill
+  changed only the marks, and `compare` repeated `pack`'s report.
+- The same grids through the programs at b29fdd0, 0425579 and 9d70455. Each gave the same bytes and
+  reports for the grids that it can read, and refused packed files with gaps or fills that it predates.
+  A full-size grid without gaps is as fast as at 0425579.
+- Fields built from a known answer: 300 holes with an index from -5 to 5, some with islands, and about
+  500 linear flows with a known type and place, many of them on an edge or a corner.
+- The cost of 5% gaps in 475 fields with 0, 2, 3 or 4 decimals: steady winds, jets, vortices and turbulence,
+  in eleven shapes. All were within the quarter, except that a steady wind in a single row or column is
+  right on the line, at 24.7 to 25.5% over five seeds.
+- A grid of 14,500 by 14,500, whose text is 5 GB, from a file and from a pipe. It packed in 20 s and 7 GB,
+  and came back exactly. Full-size grids of light wind with 30 and 50% gaps took under 6 s.
+- An input that was cut, replaced or added to while it was being read, which was refused or packed as it
+  had been. Too little memory and a limit on file size, which left the old output. Closed and
+  non-blocking streams, slow named pipes, /proc/self/fd, link loops, and long or non-UTF-8 names.
