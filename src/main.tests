@@ -495,3 +495,50 @@ test "a fill that the grid couldn't have is refused by name" with scenarios {
     expect read_file("out") is none
   })
 }
+
+fn warning(place: Str, mark: Int) -> Text {
+  "stormpack: wind {place} looks like a mark for a missing wind; if so, give --fill {mark}\n"
+}
+
+test "without --fill, pack warns of the first wind that looks like a mark" with scenarios {
+  grid = """
+    wind 4 2 2
+    5.10,1.20 999.00,-999.00 -9999,-9999.0 -9999.00,-9999.00
+    999,999 5.30,1.10 5.20,1.40 5.00,1.30
+
+    """
+
+  expected = """
+    triangles with              before     after
+    any calm point                   0         0
+
+    0 kept exactly, 0 disturbed, 0 changed in type, 0 created, 0 erased
+    largest error: 0.23
+    packed size: 85 bytes, or 42.50 bits for each component
+
+    """
+
+  with_tool(() => {
+    write_file("grid", grid)
+    expect run_command("pack grid small -e 0.25")
+      == CommandResult { stdout: expected, stderr: warning("2,0", -9999) }
+  })
+}
+
+test "a mark has exactly the same number for both components" with scenarios {
+  expected = """
+    triangles with              before     after
+    any calm point                   0         0
+
+    0 kept exactly, 0 disturbed, 0 changed in type, 0 created, 0 erased
+    largest error: 0.0
+    packed size: 73 bytes, or 73.00 bits for each component
+
+    """
+
+  with_tool(() => {
+    write_file("grid", "wind 2 2 1\n-9999.0,3.0 999.1,999.1\n4.0,3.0 999.0,999\n")
+    expect run_command("pack grid small -e 0")
+      == CommandResult { stdout: expected, stderr: warning("1,1", 999) }
+  })
+}
