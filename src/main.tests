@@ -2,6 +2,7 @@
 import server/scenarios {
   CommandResult, check_all_or_nothing, read_file, read_file_bytes, run_command, write_file,
 }
+import ./helpers { Small }
 
 // A storm in the west, and a saddle to its east.
 const storm = """
@@ -496,7 +497,7 @@ test "a fill that the grid couldn't have is refused by name" with scenarios {
   })
 }
 
-fn warning(place: Str, mark: Int) -> Text {
+fn warning(place: Str, mark: Str) -> Text {
   "stormpack: wind {place} looks like a mark for a missing wind; if so, give --fill {mark}\n"
 }
 
@@ -521,7 +522,7 @@ test "without --fill, pack warns of the first wind that looks like a mark" with 
   with_tool(() => {
     write_file("grid", grid)
     expect run_command("pack grid small -e 0.25")
-      == CommandResult { stdout: expected, stderr: warning("2,0", -9999) }
+      == CommandResult { stdout: expected, stderr: warning("2,0", "-9999") }
   })
 }
 
@@ -539,6 +540,38 @@ test "a mark has exactly the same number for both components" with scenarios {
   with_tool(() => {
     write_file("grid", "wind 2 2 1\n-9999.0,3.0 999.1,999.1\n4.0,3.0 999.0,999\n")
     expect run_command("pack grid small -e 0")
-      == CommandResult { stdout: expected, stderr: warning("1,1", 999) }
+      == CommandResult { stdout: expected, stderr: warning("1,1", "999") }
+  })
+}
+
+// The four marks, and numbers that are a digit or a sign away from being one.
+const near_marks: [Str; 10] = [
+  "-9999", "-999", "999", "9999", "99", "-99999", "998", "99.9", "-9999.1", "nan",
+]
+
+type NearMark = Int where 0 <= it < 10
+type SomeDecimals = Int where 1 <= it <= 4
+
+test "pack warns exactly when there's a mark and no fill" (
+  picks: List<(NearMark, NearMark?)>,
+  width: Small,
+  decimals: SomeDecimals,
+  has_fill: Bool,
+) with scenarios {
+  var grid = "wind {width} 3 {decimals}\n", expected = ""
+  for i in 0..3 * width {
+    (first, second) = picks.get(i) else (4, none)
+    other = second else first
+    (u, v) = (near_marks[first], near_marks[if max(first, other) == 9 { first } else { other }])
+    grid.add("{u},{v}{if (i + 1) % width == 0 { "\n" } else { " " }}")
+    if expected == "" and not has_fill and u == v and u is "-9999" | "-999" | "999" | "9999" {
+      expected = warning("{i % width},{i / width}", u)
+    }
+  }
+
+  with_tool(() => {
+    write_file("grid", grid)
+    result = run_command("pack grid small -e 1{if has_fill { " --fill 5" } else { "" }}")
+    expect (result.exit_code, result.stderr) == (0, expected)
   })
 }
