@@ -31,6 +31,8 @@ None.
 - A packed file remembers its fill, even if it has no gaps. `unpack` writes each gap as the fill for both
   components, with the grid's decimals.
 - No component is ever rounded to the fill, since it would then read as missing (rule 7).
+- `pack` warns of a wind that looks like a mark after it has saved, and before its comparison. It leaves
+  the warning out if standard error is its input or its output, which the line would spoil.
 - A triangle with a missing corner has no calm point, even if another corner is 0,0.
 - Missing winds that are joined by triangles' sides make one hole. Its rim is the side opposite the gap,
   in each triangle whose only missing corner is in the hole. Its index is the count of counterclockwise

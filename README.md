@@ -80,6 +80,12 @@ missing, or neither. VALUE may be any number that the grid could have as a compo
 option it's an ordinary number. The packed file remembers it, and `unpack` writes it at every gap with
 the grid's decimals, as in `-9999.00,-9999.00`. Versions from before there were fills refuse such a file.
 
+If you forget the option, the marks are packed as winds, and may come back as other numbers. So without
+`--fill`, `pack` warns on standard error of the first wind whose components are both the same one of
+-9999, -999, 999 and 9999. It still packs the grid, and exits with 0. **No other mark is noticed.**
+
+    stormpack: wind 2,0 looks like a mark for a missing wind; if so, give --fill -9999
+
 No component is rounded to the fill, where it would read as missing. So a fill that's far from every
 wind adds just four bytes, but one among the winds, such as 0, makes those near it take finer steps.
 With a fill of 0, one made-up field packed three quarters larger, and a steady westerly over 20 times

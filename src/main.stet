@@ -7,6 +7,7 @@ import system
 import ./comparison
 import ./grid { Grid }
 import ./grid_text
+import ./marks
 import ./numbers
 import ./packed
 import ./packing
@@ -103,10 +104,22 @@ fn pack(from: Path, to: Path, limit: Str, fill: Str?) {
   // Without this step, the search for the first claim is too long.
   prove is_faithful(original, checked.decoded, max_error)
   io.save(to, checked.bytes)
+
+  // This comes first, since `| head` ends the program partway through the report.
+  if fill is none { warn_of_marks(original, from, to) }
   io.with_stdout(add => {
     report.write(checked.found, original, checked.decoded, add)
     add(report.size_line(original, checked.bytes.size))
   })
+}
+
+fn warn_of_marks(grid: Grid, from: Path, to: Path) {
+  mark = marks.first_in(grid) else return
+  if would_spoil("/dev/stderr", from) or would_spoil("/dev/stderr", to) { return }
+  io.print_error(
+    "stormpack: wind {mark.x},{mark.y} looks like a mark for a missing wind; "
+      + "if so, give --fill {mark.number}"
+  )
 }
 
 fn unpack(from: Path, to: Path) {
@@ -130,12 +143,16 @@ fn refuse_overwriting(from: Path, to: Path) {
   }
 }
 
-// A comparison would spoil a grid or a packed field, but a terminal or /dev/null keeps nothing.
 fn refuse_printing_into(path: Path) {
-  stdout = io.stat("/dev/stdout") else return
-  if stdout.kind is not :char_device and io.is_same_file(path, "/dev/stdout") {
+  if would_spoil("/dev/stdout", path) {
     fail Refused { message: "{path}: the comparison would be printed into this file" }
   }
+}
+
+// Printing would spoil a grid or a packed field, but a terminal or /dev/null keeps nothing.
+fn would_spoil(stream: Path, path: Path) -> Bool {
+  file = io.stat(stream) else return false
+  file.kind is not :char_device and io.is_same_file(path, stream)
 }
 
 fn compare(before_path: Path, after_path: Path, fill: Str?) -> u8 {

@@ -80,6 +80,18 @@ for stdout, suffix in itertools.product(("grid", "other", "log", "pipe"), ("", "
 
 assert not wrong, f"{len(wrong)} went wrong:\n" + "\n".join(wrong)
 
+# The warning about a mark goes to standard error, unless it would land in the grid or the packed field.
+MARKED = b"wind 2 1 0\n5,5 999,999\n"
+Path("marked").write_bytes(MARKED)
+pack_marked = [PROGRAM, "pack", "marked", "-e", "0"]
+warned = subprocess.run([*pack_marked, "marked.scp"], capture_output=True, check=True)
+assert b"wind 1,0 looks like a mark" in warned.stderr
+for output, stderr in (("/dev/stderr", "stderr"), ("again.scp", "marked")):
+    with open(stderr, "ab") as appended:
+        assert subprocess.check_output([*pack_marked, output], stderr=appended) == warned.stdout
+assert Path("stderr").read_bytes() == Path("marked.scp").read_bytes()
+assert Path("marked").read_bytes() == MARKED
+
 # /dev/null keeps nothing, so it may take both of pack's outputs.
 subprocess.check_call([PROGRAM, "pack", "grid", os.devnull, "-e", "0"], stdout=subprocess.DEVNULL)
 
