@@ -31,6 +31,18 @@ expect_text err 'no such file or folder'
 expect_exit 2 "$PROGRAM" pack saddle /dev/stdout -e 1
 expect_text err '/dev/stdout: the comparison would be printed into this file'
 
+# A file that's handed over as a descriptor keeps what it held.
+expect_exit 0 "$PROGRAM" pack saddle packed -e 0
+for command in 'pack -e 0.5 saddle' 'unpack packed'; do
+  echo hi > log
+  expect_exit 2 "$PROGRAM" $command /dev/fd/3 3>> log
+  expect_text err "/dev/fd/3: the file isn't empty"
+  echo hi | cmp - log
+done
+
+"$PROGRAM" unpack packed /dev/stdout >> log
+echo hi | cat - saddle | cmp - log
+
 expect_exit 0 "$PROGRAM" --help
 expect_text out usage
 expect_text out --fill
