@@ -18,6 +18,7 @@ None.
 10. A grid that was packed with a fill unpacks with that fill at every gap, and never with `nan`.
 11. Without `--fill`, every report and every packed file is as it was before there were fills, and old
     packed files unpack as they did.
+12. Neither command erases what a file held when I hand it over as a descriptor.
 
 ## Other rules
 - The rules are about the numbers in a grid's text, and not about any floats that they were printed from.
@@ -66,6 +67,9 @@ None.
   if standard output is one of their own files, unless that's a terminal or /dev/null.
 - Any input may be a pipe, and so may `unpack`'s output, but not `pack`'s. An output that's named in
   /dev, such as /dev/fd/3, is written directly, so a failure can leave a part of it.
+- An output that's a descriptor, such as /dev/fd/3 or /dev/stdin, is refused with exit code 2 if its file
+  isn't empty by the time that the command would write. Standard output and standard error are written
+  from where they stand, so `>>` adds to them.
 - A grid with one row or one column has no triangles, so only the error limit holds for it.
 - A looser limit may give a larger file.
 - A forged file isn't a damaged one, and there's no largest grid.

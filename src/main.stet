@@ -2,6 +2,7 @@
 must not panic
 
 import cli
+import file_details
 import io
 import system
 import ./comparison
@@ -103,6 +104,7 @@ fn pack(from: Path, to: Path, limit: Str, fill: Str?) {
 
   // Without this step, the search for the first claim is too long.
   prove is_faithful(original, checked.decoded, max_error)
+  refuse_erasing(to)
   io.save(to, checked.bytes)
 
   // This comes first, since `| head` ends the program partway through the report.
@@ -133,6 +135,7 @@ fn unpack(from: Path, to: Path) {
     fail Refused { message: "{from}: {problem.message}" }
   }
 
+  refuse_erasing(to)
   io.save_or_print(to, add => { _ = grid_text.write(decoded, add) })
 }
 
@@ -141,6 +144,28 @@ fn refuse_overwriting(from: Path, to: Path) {
   if io.is_same_file(from, to) {
     fail Refused { message: "{to}: the output would replace the input" }
   }
+}
+
+// A descriptor's file is written from its start, even if it was opened to add to. Call this just
+// before the write, since the file may fill while the input is read.
+fn refuse_erasing(to: Path) {
+  file = io.stat(to) else return
+  if file.kind is :file and file.size > 0 and descriptor_of(to) is some(number) {
+    if not is_output_stream(number) { fail Refused { message: "{to}: the file isn't empty" } }
+  }
+}
+
+// Standard output and standard error are written from where they are, so they can be added to.
+fn is_output_stream(descriptor: Int) -> Bool { descriptor is 1 | 2 }
+
+// The number of the descriptor that a path names, however it's spelled, or is a link to. The limits
+// don't let it follow a chain of links, but a save refuses one that ends at a descriptor.
+fn descriptor_of(path: Path) -> Int? {
+  entry = try io.stat_no_follow(path)
+  if entry.kind is not :link { return none }
+  if entry.device == io.stat("/dev/fd")?.device { return (try path.name()).bytes.to_int() }
+  target = file_details.link_target(path)
+  (try (target.strip_prefix("/dev/fd/") else target.strip_prefix("/proc/self/fd/"))).to_int()
 }
 
 fn refuse_printing_into(path: Path) {

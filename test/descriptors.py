@@ -52,7 +52,7 @@ def check(expected, *case):
 
 for command, number, is_named in itertools.product(OUTPUTS, NUMBERS, (True, False)):
     for name, mode in itertools.product(names_of(number), (">>", "<>", "<")):
-        refusal = f"stormpack: {name}: the file isn't empty\n"
+        refusal = f"stormpack: {name.replace('/./', '/')}: the file isn't empty\n"
         check((2, refusal, HELD), f"{command} {name}", f"{number}{mode} log", HELD, is_named)
 
     # Through a chain of links, the refusal may have other words.
