@@ -43,6 +43,17 @@ done
 "$PROGRAM" unpack packed /dev/stdout >> log
 echo hi | cat - saddle | cmp - log
 
+# unpack takes a file that has no name, and a link to /dev/null.
+exec 3> nameless 4< nameless
+rm nameless
+ln -s /dev/null null
+for output in /dev/fd/3 null; do
+  expect_exit 0 "$PROGRAM" unpack packed $output
+  cmp /dev/null err
+done
+
+cmp saddle - <&4
+
 expect_exit 0 "$PROGRAM" --help
 expect_text out usage
 expect_text out --fill
