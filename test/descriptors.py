@@ -1,8 +1,9 @@
 #!/usr/bin/env python3
 # Hands each command a file as a descriptor, under every kind of number and name. Whatever happens,
-# the file has to keep what it held.
+# the file has to keep what it held. An empty one has to get the whole output, with no complaint.
 import itertools
 import os
+import pty
 import subprocess
 from pathlib import Path
 
@@ -55,6 +56,9 @@ for command, number, is_named in itertools.product(OUTPUTS, NUMBERS, (True, Fals
         refusal = f"stormpack: {name.replace('/./', '/')}: the file isn't empty\n"
         check((2, refusal, HELD), f"{command} {name}", f"{number}{mode} log", HELD, is_named)
 
+    for name, mode in itertools.product(names_in_dev(number), (">", ">>", "<>")):
+        check((0, "", OUTPUTS[command]), f"{command} {name}", f"{number}{mode} log", b"", is_named)
+
     # Through a chain of links, the refusal may have other words.
     chained = f"{command} {link_to(link_to(f'/dev/fd/{number}'))}"
     code, _, held = run(chained, f"{number}>> log", HELD, is_named)
@@ -82,5 +86,18 @@ os.symlink("../log", "fd/3")
 for command, name in itertools.product(OUTPUTS, ("log", "fd/3", link_to(link_to("log")))):
     check((0, "", HELD), f"{command} {name}", "3>> log", HELD, True)
     assert Path("log").read_bytes() == OUTPUTS[command], (command, name)
+
+# Both commands take /dev/null and a terminal, however they're reached.
+_keyboard, terminal = pty.openpty()
+for command, device in itertools.product(OUTPUTS, (os.devnull, os.ttyname(terminal))):
+    for name in (device, "/" + device, link_to(device), link_to(link_to(device)), "/dev/fd/3"):
+        check((0, "", b""), f"{command} {name}", f"3> {device}", b"", True)
+
+    for name in ("/dev/stdout", link_to("/dev/stdout"), *names_of(1)):
+        check((0, "", b""), f"unpack packed {name}", f"> {device}", b"", True)
+
+# A device that takes nothing is still a failure.
+for command, name in itertools.product(OUTPUTS, ("/dev/full", link_to("/dev/full"), "/dev/fd/3")):
+    assert run(f"{command} {name}", "3> /dev/full", b"", True)[0] == 2, (command, name)
 
 assert not wrong, f"{len(wrong)} went wrong:\n" + "\n".join(wrong)
