@@ -66,7 +66,8 @@ None.
 - `pack` prints its comparison on standard output after it has saved. `pack` and `compare` are refused
   if standard output is one of their own files, unless that's a terminal or /dev/null.
 - Any input may be a pipe, and so may `unpack`'s output, but not `pack`'s. An output that's named in
-  /dev, such as /dev/fd/3, is written directly, so a failure can leave a part of it.
+  /dev, such as /dev/fd/3, is written directly, so a failure can leave a part of it. Its file needn't
+  have a name. Both commands take /dev/null, or a link to it.
 - An output that's a descriptor, such as /dev/fd/3 or /dev/stdin, is refused with exit code 2 if its file
   isn't empty by the time that the command would write. Standard output and standard error are written
   from where they stand, so `>>` adds to them.

@@ -2,6 +2,7 @@
 must not panic
 
 import cli
+import file_changes
 import file_details
 import io
 import system
@@ -136,7 +137,21 @@ fn unpack(from: Path, to: Path) {
   }
 
   refuse_erasing(to)
-  io.save_or_print(to, add => { _ = grid_text.write(decoded, add) })
+  if is_written_directly(to) {
+    file = file_changes.create(to, durable: false)
+    _ = grid_text.write(decoded, piece => file.add(piece))
+    file.close()
+  } else {
+    io.save_or_print(to, add => { _ = grid_text.write(decoded, add) })
+  }
+}
+
+// `save_or_print` syncs a descriptor's file, which fails if it has no name, and it only knows
+// /dev/null by that name.
+fn is_written_directly(to: Path) -> Bool {
+  file = io.stat(to) else return false
+  io.is_same_file(to, "/dev/null")
+    or (file.kind is :file and descriptor_of(to) is some(number) and not is_output_stream(number))
 }
 
 // Packing loses digits, so an original that was overwritten couldn't be had again.
