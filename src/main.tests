@@ -575,3 +575,79 @@ test "pack warns exactly when there's a mark and no fill" (
     expect (result.exit_code, result.stderr) == (0, expected)
   })
 }
+
+test "a grid with six decimals may have the fill -9999" with scenarios {
+  eye = """
+    wind 3 3 6
+    -7.130001,-6.870002 -9.410003,0.230004 -9999,-9999
+    0.370005,-9.290006 -9999.000000,-9999.000000 -0.190007,9.530008
+    nan,-9999.0 9.670009,-0.310001 6.910002,7.090003
+
+    """
+
+  unpacked = """
+    wind 3 3 6
+    -7.130001,-6.870002 -9.410003,0.230004 -9999.000000,-9999.000000
+    0.370005,-9.290006 -9999.000000,-9999.000000 -0.190007,9.530008
+    -9999.000000,-9999.000000 9.670009,-0.310001 6.910002,7.090003
+
+    """
+
+  with_tool(() => {
+    write_file("eye", eye)
+    expect run_command("pack eye small -e 2 --fill -9999").exit_code == 0
+    expect run_command("unpack small /dev/stdout") == CommandResult { stdout: unpacked }
+  })
+}
+
+test "compare takes a fill with nine digits on each side of the point" with scenarios {
+  fill = "-999999999.999999999"
+  before = [
+    "wind 3 3 9\n",
+    "-0.4,-0.4 -0.5,0 {fill},{fill}\n",
+    "0,-0.5 {fill},{fill} 0,0.5\n",
+    "{fill},nan 0.5,0 0.4,0.4\n",
+  ].join("")
+
+  after = """
+    wind 3 3 9
+    -0.4,-0.4 -0.999999999,0 nan,nan
+    0,-0.5 nan,nan 0,0.5
+    nan,nan 0.5,0 0.4,0.4
+
+    """
+
+  expected = """
+    hole 1,1 to 1,1: index 1 -> index 1
+
+    triangles with              before     after
+    any calm point                   0         0
+
+    0 kept exactly, 1 disturbed, 0 changed in type, 0 created, 0 erased
+    missing winds: 3
+    largest error: 0.499999999
+
+    """
+
+  expect_comparison(
+    before,
+    after,
+    CommandResult { exit_code: 1, stdout: expected },
+    " --fill {fill}",
+  )
+}
+
+test "only a component that equals a long fill may be long" with scenarios {
+  (wind, problem) = each(
+    (
+      "-9999.000001,-9999.000001",
+      "a number needs more than nine digits, counting all of the grid's decimals",
+    ),
+    ("2.5,-9999.000000", "a missing wind needs nan or the fill for both components"),
+  )
+
+  with_tool(() => {
+    write_file("grid", "wind 2 2 6\n1.0,1.0 -9999,-9999\n1.0,1.0 {wind}\n")
+    expect run_command("pack grid out -e 1 --fill -9999") == refusal("grid: line 3: {problem}")
+  })
+}
