@@ -2,6 +2,7 @@
 import server/scenarios {
   CommandResult, check_all_or_nothing, read_file, read_file_bytes, run_command, write_file,
 }
+import ./grid { Decimals }
 import ./helpers { Small }
 
 // A storm in the west, and a saddle to its east.
@@ -650,4 +651,39 @@ test "only a component that equals a long fill may be long" with scenarios {
     write_file("grid", "wind 2 2 6\n1.0,1.0 -9999,-9999\n1.0,1.0 {wind}\n")
     expect run_command("pack grid out -e 1 --fill -9999") == refusal("grid: line 3: {problem}")
   })
+}
+
+type NineDigits = Int where 0 <= it <= 999_999_999
+
+fn expect_fill_works(fill: Str, decimals: Int) {
+  // A fill may be any number, so the one wind is whichever of these it isn't.
+  zero = if decimals == 0 { "0" } else { "0.{"0".repeat(decimals)}" }
+  wind = if fill == zero { "{zero[..zero.size - 1]}1" } else { zero }
+  grid = "wind 3 1 {decimals}\n{fill},{fill} {wind},{wind} nan,{fill}\n"
+  with_tool(() => {
+    write_file("grid", grid)
+    expect run_command("pack grid small -e 0 --fill {fill}").stdout.contains("missing winds: 2\n")
+    expect run_command("unpack small out") == CommandResult {}
+    expect read_file("out") == grid.replace("nan", fill)
+    expect run_command("compare grid out --fill {fill}").exit_code == 0
+  })
+}
+
+test "any fill of up to nine digits before the point works in all three commands" (
+  is_negative: Bool,
+  whole: NineDigits,
+  fraction: NineDigits,
+  decimals: Decimals,
+) with scenarios {
+  places = fraction % 10.pow(decimals)
+  sign = if is_negative and whole + places > 0 { "-" } else { "" }
+  point = if decimals == 0 { "" } else { ".{places.zero_pad(decimals)}" }
+  expect_fill_works("{sign}{whole}{point}", decimals)
+}
+
+// In units of the last decimal, these are the last component, the number that stands for a gap in
+// memory, the ends of 32 bits, and a number whose low 32 bits are those of the wind.
+test "a fill works on either side of each limit inside the program" with scenarios {
+  size = each("999.999999", "1000.000000", "2147.483647", "2147.483648", "4294.967296")
+  expect_fill_works("{each("", "-")}{size}", 6)
 }
