@@ -15,9 +15,10 @@ None.
 8. Packing never puts a center into a hole or takes one out. Where a hole hides one, the winds on its
    rim come back exactly.
 9. The comparison tells the truth about holes too.
-10. A grid that was packed with a fill unpacks with that fill at every gap, and never with `nan`.
-11. Without `--fill`, every report and every packed file is as it was before there were fills, and old
-    packed files unpack as they did.
+10. A grid that was packed with a fill, however long, unpacks with that fill at every gap and in no
+    wind, and never with `nan`.
+11. Every grid that packed before gives the same report and the same bytes, and old packed files unpack
+    as they did.
 12. Neither command erases what a file held when I hand it over as a descriptor.
 
 ## Other rules
@@ -27,8 +28,9 @@ None.
   with its line number. A grid may be all gaps.
 - With `--fill VALUE`, a component that equals VALUE as a number is missing, just as `nan` is, so
   `nan,-9999` is a gap too. `compare` uses the one fill for both grids.
-- VALUE is written as a component of that grid would be. Anything else is refused with exit code 2 and
-  a message that names `--fill`, including `nan`, and `-9999.00` for a grid with one decimal.
+- VALUE is written as a component of that grid would be, but may have nine digits before the point,
+  whatever the grid's decimals. Anything else is refused with exit code 2 and a message that names
+  `--fill`, including `nan`, `1000000000`, and `-9999.00` for a grid with one decimal.
 - A packed file remembers its fill, even if it has no gaps. `unpack` writes each gap as the fill for both
   components, with the grid's decimals.
 - No component is ever rounded to the fill, since it would then read as missing (rule 7).
@@ -58,8 +60,9 @@ None.
 - A "flat calm" is a triangle whose calm isn't a single center with a type, such as a line or a patch
   of zeros. Those that are kept are counted, but not listed.
 - "Disturbed" means that a center has the same type, but the wind at one of its corners has changed.
-- A component or a limit has at most nine digits, counting all of the grid's decimals. A component with
-  more decimals than the first line gives is refused, and a limit's extra decimals are dropped.
+- A limit, or a component that doesn't equal the fill, has at most nine digits, counting all of the grid's
+  decimals. A component with more decimals than the first line gives is refused, and a limit's extra
+  decimals are dropped.
 - A grid's last line has to end with a newline, so that a file that was cut short is noticed.
 - `compare` needs two grids with the same width, height and decimals.
 - An output replaces a file that's there, but never the command's own input.

@@ -76,9 +76,13 @@ If your grids mark a missing wind with a number, give it to `pack` and `compare`
     $ ./stormpack compare swath.txt unpacked.txt --fill -9999
 
 A component that equals VALUE is then missing, as `nan` still is. A wind needs both of its components
-missing, or neither. VALUE may be any number that the grid could have as a component, and without the
-option it's an ordinary number. The packed file remembers it, and `unpack` writes it at every gap with
-the grid's decimals, as in `-9999.00,-9999.00`. Versions from before there were fills refuse such a file.
+missing, or neither. VALUE may have up to nine digits before the point, and no more decimals than the
+grid. Every other component has at most nine digits in all, counting the grid's decimals. So without the
+option, -9999 is an ordinary number in a grid with two decimals, and is refused in one with six.
+
+The packed file remembers the fill, and `unpack` writes it at every gap with the grid's decimals, as in
+`-9999.00,-9999.00`. Versions from before there were fills refuse such a file, and those that limited a
+fill to nine digits in all refuse one with a longer fill.
 
 If you forget the option, the marks are packed as winds, and may come back as other numbers. So without
 `--fill`, `pack` warns on standard error of the first wind whose components are both the same one of
@@ -87,9 +91,9 @@ If you forget the option, the marks are packed as winds, and may come back as ot
     stormpack: wind 2,0 looks like a mark for a missing wind; if so, give --fill -9999
 
 No component is rounded to the fill, where it would read as missing. So a fill that's far from every
-wind adds just four bytes, but one among the winds, such as 0, makes those near it take finer steps.
-With a fill of 0, one made-up field packed three quarters larger, and a steady westerly over 20 times
-larger, though still smaller than at a limit of 0.
+wind adds just four bytes, or eight if it has more than nine digits in all. But one among the winds, such
+as 0, makes those near it take finer steps. With a fill of 0, one made-up field packed three quarters
+larger, and a steady westerly over 20 times larger, though still smaller than at a limit of 0.
 
 ## How sure it is
 
@@ -111,9 +115,9 @@ main terms, and `stet prove --list-claims` lists them. From nothing, they take a
   the triangle. Flow then both approaches it and departs. It's a swirl exactly when the wind goes around
   it the same way on every side, and it's named for that direction. It's an inflow or a sink if more air
   enters the triangle than leaves, and an outflow or a source if less does.
-- A text is accepted exactly when it's a well-formed grid, and the fill, if you gave one, is a number that
-  the grid could have. Its winds, its gaps and the fill are read exactly. The limit is rounded down to
-  the grid's last decimal.
+- A text is accepted exactly when it's a well-formed grid, and the fill, if you gave one, has at most nine
+  digits before the point and no more decimals than the grid. Its winds, its gaps and the fill are read
+  exactly. The limit is rounded down to the grid's last decimal.
 - The text that `unpack` makes has exactly the winds and gaps that were stored. If there's a fill, the
   text has that number at every gap and in no wind, and never has `nan`.
 - `pack` compares its input with what the saved bytes unpack to. `compare` compares its first file with

@@ -1,7 +1,7 @@
 import parallel
 import ./promises { keeps_gaps }
 import ./sample { Sample }
-import ./wind { Component }
+import ./wind { max_component }
 
 // A packed file holds each side in 32 bits.
 pub type Side = Int where 1 <= it < 1 << 31
@@ -14,12 +14,19 @@ pub data Grid {
   width: Side,
   height: Side,
   decimals: Decimals,
-  fill: Component? = none,  // The number that marks a gap in the grid's text, if any.
+  fill: Int? = none,  // The number that marks a gap in the grid's text, if any.
   winds: List<Sample>,
-} where winds.size == width * height, avoids(winds, fill)
+} where winds.size == width * height, allows_fill(decimals, fill), avoids(winds, fill)
+
+// A fill has at most nine digits before the point, so it may be longer than a component.
+pub fn allows_fill(decimals: Decimals, fill: Int?) -> Bool {
+  limit = (max_component + 1) * 10.pow(decimals)
+  number = fill else return true
+  -limit < number < limit
+}
 
 // A wind with the fill for a component would read as missing, once it was written.
-pub fn avoids(winds: [Sample], fill: Component?) -> Bool {
+pub fn avoids(winds: [Sample], fill: Int?) -> Bool {
   fill is none or winds.all(sample => not sample.has(fill))
 }
 

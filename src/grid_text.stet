@@ -8,9 +8,9 @@
 // A grid may have a fill, such as -9999, which is read as a nan is and written in its place. The
 // text doesn't say what it is.
 import parallel
-import ./grid { Decimals, Grid, Side, avoids }
+import ./grid { Decimals, Grid, Side, allows_fill, avoids }
 import ./numbers
-import ./sample { Sample, missing }
+import ./sample { Sample }
 import ./wind { Component, Wind, max_component }
 
 part proofs/parsing, proofs/writing
@@ -19,7 +19,7 @@ pub data BadLine { line_number: Int, message: Text }
 pub data BadFill { problem: numbers.Problem }
 
 // All that a row's words depend on, apart from its winds.
-data Notation { decimals: Decimals, fill: Component? }
+data Notation { decimals: Decimals, fill: Int? } where allows_fill(decimals, fill)
 
 fn notation_of(grid: Grid) -> Notation { Notation { decimals: grid.decimals, fill: grid.fill } }
 
@@ -168,8 +168,8 @@ fn parse_header(line: [u8]) -> (Side, Side, Decimals)? {
   )
 }
 
-fn parse_fill(word: Str?, decimals: Decimals) -> Component? {
-  numbers.read_word(try word, decimals) catch problem { fail BadFill { problem } }
+fn parse_fill(word: Str?, decimals: Decimals) -> Int? {
+  numbers.read_fill(try word, decimals) catch problem { fail BadFill { problem } }
 }
 
 type RowProblem = number(numbers.Problem) | layout | half_missing
@@ -246,9 +246,9 @@ inline fn read_component(line: [u8], edit at: Size, notation: Notation) -> Compo
     return none
   }
 
-  // No component is `missing`, so this is one test and not two.
-  if value == (notation.fill else missing) { return none }
-  value
+  if value == notation.fill { return none }
+  component = Component.of(value) else fail numbers.Problem.too_large
+  component
 }
 
 fn end_of_nan(line: [u8], start: Size) -> Size? {
@@ -270,11 +270,27 @@ inline fn skip_spaces(line: [u8], edit at: Size) -> Bool {
   at > start
 }
 
-// Whether `plain` has no fill and no gaps, but a wind of `fill` wherever `grid` has a gap.
-spec fn shows_fill(plain: Grid, grid: Grid, fill: Component) -> Bool {
-  plain.has_shape_of(grid) and plain.fill is none and every i in 0..grid.winds.size {
-    plain.winds[i].wind() == (grid.winds[i].wind() else Wind { u: fill, v: fill })
+// Whether a program that knows nothing of gaps reads each wind from the text, and `fill` for both
+// components at each gap.
+spec fn shows_fill(text: [u8], grid: Grid, fill: Int) -> Bool {
+  lines = lines_of(text)
+  lines.size == grid.height + 1 and every y in 0..grid.height {
+    row_shows_fill(lines[y + 1], grid.row(y), grid.decimals, fill)
   }
+}
+
+spec fn row_shows_fill(line: [u8], row: [Sample], decimals: Decimals, fill: Int) -> Bool {
+  opaque
+  words = line.word_list()
+  words.size == row.size
+    and every x in 0..row.size { word_shows_fill(words[x], row[x], decimals, fill) }
+}
+
+spec fn word_shows_fill(word: [u8], sample: Sample, decimals: Decimals, fill: Int) -> Bool {
+  opaque
+  (u, v) = word.cut(',')
+  numbers.value_of(u, decimals) == (if sample.is_gap() { fill } else { Int(sample.u) })
+    and numbers.value_of(v else [], decimals) == if sample.is_gap() { fill } else { Int(sample.v) }
 }
 
 const pieces_at_once = 16
@@ -289,10 +305,8 @@ pub fn write<E>(
   require 1 <= piece_size <= 1 << 32
   claim if succeeds { spells(result, grid) }
 
-  // A program that knows nothing of gaps reads the fill at each one, so there's never a nan.
-  claim if succeeds and grid.fill is some(fill) {
-    any plain: Grid { spells(result, plain) and shows_fill(plain, grid, fill) }
-  }
+  // With a fill, there's never a nan.
+  claim if succeeds and grid.fill is some(fill) { shows_fill(result, grid, fill) }
 
   var sent: ProofOnly<List<u8>> = proof_only([])
   send("wind {grid.width} {grid.height} {grid.decimals}\n", add, edit sent)
@@ -318,7 +332,6 @@ pub fn write<E>(
   }
 
   proof text_spells_grid(grid)
-  proof text_shows_fill(grid)
   sent
 }
 
@@ -333,13 +346,14 @@ fn piece_text(grid: Grid, start: Int, end: Int) -> List<u8> {
   claim result == winds_text(grid, start, end)
   claim never panics
 
-  var text = List.filled((end - start) * 2 * (numbers.max_text_size + 1), u8(0))
+  gap = write_gap(notation_of(grid))
+  var text = List.filled((end - start) * (sample_room(gap) + 1), u8(0))
   var at: Size = 0, x = start % grid.width
   for i, sample in grid.winds[start..end] {
-    invariant at <= i * 2 * (numbers.max_text_size + 1), x == (start + i) % grid.width
+    invariant at <= i * (sample_room(gap) + 1), x == (start + i) % grid.width
     invariant text[..at] == winds_text(grid, start, start + i)
 
-    put_sample(sample, notation_of(grid), edit text, edit at)
+    put_sample(sample, notation_of(grid), gap, edit text, edit at)
     x = if x + 1 == grid.width { 0 } else { x + 1 }
     put(if x == 0 { '\n' } else { ' ' }, edit text, edit at)
   }
@@ -348,26 +362,37 @@ fn piece_text(grid: Grid, start: Int, end: Int) -> List<u8> {
   text
 }
 
-inline fn put_sample(sample: Sample, notation: Notation, edit text: [u8], edit at: Size) {
-  require at + 2 * numbers.max_text_size + 1 <= text.size
-  claim old at <= at <= old at + 2 * numbers.max_text_size + 1
+fn write_gap(notation: Notation) -> Text {
+  claim result == gap_text(notation), result.size <= 64
+
+  mark = if notation.fill is some(fill) { numbers.to_text(fill, notation.decimals) } else { "nan" }
+  "{mark},{mark}"
+}
+
+// The most bytes that a wind or a gap takes.
+inline fn sample_room(gap: [u8]) -> Int { max(2 * numbers.max_text_size + 1, gap.size) }
+
+inline fn put_sample(
+  sample: Sample,
+  notation: Notation,
+  gap: [u8],
+  edit text: [u8],
+  edit at: Size,
+) {
+  require at + sample_room(gap) <= text.size
+  proved require gap == gap_text(notation)
+  claim old at <= at <= old at + sample_room(gap)
   claim text[..at] == (old text)[..old at] + wind_text(sample, notation)
 
-  if filled(sample, notation.fill).wind() is some(wind) {
+  if sample.wind() is some(wind) {
     numbers.write(wind.u, notation.decimals, edit text, edit at)
     put(',', edit text, edit at)
     numbers.write(wind.v, notation.decimals, edit text, edit at)
   } else {
-    text[at..at + gap_text.size].copy_from(gap_text)
-    at += gap_text.size
+    text[at..at + gap.size].copy_from(gap)
+    at += gap.size
   }
 }
-
-inline fn filled(sample: Sample, fill: Component?) -> Sample {
-  if sample.is_gap() and fill is some(value) { Sample { u: value, v: value } } else { sample }
-}
-
-const gap_text = "nan,nan"
 
 inline fn put(byte: u8, edit text: [u8], edit at: Size) {
   require at < text.size

@@ -104,15 +104,21 @@ test "a wind with the fill for one component is refused, with its line number" {
     == "3: a missing wind needs nan or the fill for both components"
 }
 
-test "a fill that couldn't be a component is refused" {
+test "a fill that's too precise, too long or no number is refused" {
   text = "wind 1 1 1\n1,1\n"
   expect parse(text, each("99.99", "-9999.00")) fails BadFill { problem: :too_precise }
-  expect parse(text, each("100000000", "-100000000")) fails BadFill { problem: :too_large }
+  expect parse(text, each("1000000000", "-1000000000")) fails BadFill { problem: :too_long }
   expect parse(text, each("", "-", "nan", "+1", "1e3", "1,1", "1 ", " 1", "1.2.3")) fails BadFill {
     problem: :not_a_number,
   }
 
-  expect parse(text, "-99999999.9").fill == -999_999_999
+  expect parse(text, "-999999999.9").fill == -9_999_999_999
+}
+
+test "a component that isn't the fill has nine digits in all" {
+  word = each("10000000", "10000000.00", "-10000000", "1000000000", "99999999999999999999999")
+  expect refusal("wind 1 1 2\n{word},{word}\n", each(none, "0", "10000000.01"))
+    == "2: a number needs more than nine digits, counting all of the grid's decimals"
 }
 
 test "a gap is written as the fill, with the grid's decimals" {

@@ -66,5 +66,5 @@ pub fn with_fill(grid: Grid, fill: Int) -> Grid {
     if sample.u == fill or sample.v == fill { Sample.gap() } else { sample }
   })
 
-  Grid { ..grid, fill: i32(fill), winds }
+  Grid { ..grid, fill, winds }
 }

@@ -491,9 +491,8 @@ test "a fill that the grid couldn't have is refused by name" with scenarios {
     expect run_command("{command} --fill 99.99")
       == refusal("--fill: a number has more decimals than the first line allows")
     expect run_command("{command} --fill nan") == refusal("--fill: expected a number such as -12.5")
-    expect run_command("{command} --fill -999999999") == refusal(
-      "--fill: a number needs more than nine digits, counting all of the grid's decimals"
-    )
+    expect run_command("{command} --fill {each("1000000000", "-1000000000")}")
+      == refusal("--fill: a number has more than nine digits before the point")
     expect read_file("out") is none
   })
 }

@@ -1,5 +1,5 @@
 // Reads and writes decimal numbers exactly, as whole numbers of their last place.
-import ./grid { Decimals }
+import ./grid { Decimals, allows_fill }
 import ./steps { MaxError }
 import ./wind { Component, max_component }
 
@@ -9,6 +9,7 @@ pub table Problem | message: Str {
   not_a_number    | "expected a number such as -12.5"
   too_precise     | "a number has more decimals than the first line allows"
   too_large       | "a number needs more than nine digits, counting all of the grid's decimals"
+  too_long        | "a number has more than nine digits before the point"
 }
 
 const powers_of_ten: [Int; 10] = [
@@ -38,24 +39,26 @@ spec fn are_digits(text: [u8]) -> Bool {
 
 pub spec fn is_in_numbers(c: u8) -> Bool { '0' <= c <= '9' or c == '.' or c == '-' }
 
-// Whether the text from `start` up to `end` is a component, and nothing after it could be more of
-// it.
-pub spec fn has_component(text: [u8], start: Int, end: Int, decimals: Decimals) -> Bool {
+// Whether the text from `start` up to `end` is a number that `read` takes, and nothing after it
+// could be more of it.
+pub spec fn has_number(text: [u8], start: Int, end: Int, decimals: Decimals) -> Bool {
   0 <= start <= end <= text.size
     and (end == text.size or not is_in_numbers(text[end]))
     and value_of(text[start..end], decimals) is some(value)
-    and -max_component <= value <= max_component
+    and value.abs() < (max_component + 1) * 10.power(decimals)
 }
 
-// Reads the number that starts at `at`, and moves `at` past it.
-pub inline fn read(text: [u8], edit at: Size, decimals: Decimals) -> Component {
+// Reads the number that starts at `at`, and moves `at` past it. It may be as long as any fill.
+pub inline fn read(text: [u8], edit at: Size, decimals: Decimals) -> Int {
   proved require at <= text.size
   claim if succeeds {
-    old at < at <= text.size and value_of(text[old at..at], decimals) == result
+    old at < at <= text.size
+      and value_of(text[old at..at], decimals) == result
+      and allows_fill(decimals, result)
   }
 
   claim every end in old at..text.size + 1 {
-    if has_component(text, old at, end, decimals) { succeeds and at == end }
+    if has_number(text, old at, end, decimals) { succeeds and at == end }
   }
 
   claim never panics
@@ -64,53 +67,48 @@ pub inline fn read(text: [u8], edit at: Size, decimals: Decimals) -> Component {
   is_negative = text.get(at) == '-'
   at += Int(is_negative)
 
-  var value = 0, places = 0
+  var whole = 0, fraction = 0, places = 0
   spec first = at
-  whole_digits = add_digits(text, edit at, edit value, proof_only([]))
+  whole_digits = add_digits(text, edit at, edit whole)
   spec point = at
   if text.get(at) == '.' {
     at += 1
-    places = add_digits(text, edit at, edit value, proof_only(text[first..point]))
+    places = add_digits(text, edit at, edit fraction)
   }
 
-  proof reads_number(text, start, first, point, at, value, decimals)
+  proof reads_number(text, start, first, point, at, whole, fraction, decimals)
 
   if whole_digits + places == 0 { fail Problem.not_a_number }
+  if whole > max_component { fail Problem.too_large }
   if places > decimals { fail Problem.too_precise }
-  if value > max_component { fail Problem.too_large }
-  value *= powers_of_ten[decimals - places]
-  if value > max_component { fail Problem.too_large }
-  i32(if is_negative { -value } else { value })
+  size = whole * powers_of_ten[decimals] + fraction * powers_of_ten[decimals - places]
+  if is_negative { -size } else { size }
 }
 
-// Reads a word that's a component and nothing more.
-pub fn read_word(word: [u8], decimals: Decimals) -> Component {
-  claim if succeeds { value_of(word, decimals) == result }
-  claim if has_component(word, 0, word.size, decimals) { succeeds }
+// Reads a word that's a fill and nothing more.
+pub fn read_fill(word: [u8], decimals: Decimals) -> Int {
+  claim if succeeds {
+    value_of(word, decimals) == result and allows_fill(decimals, result)
+  }
+
+  claim if has_number(word, 0, word.size, decimals) { succeeds }
   claim never panics
 
   var at: Size = 0
-  value = read(word, edit at, decimals)
+  value = read(word, edit at, decimals) catch :too_large { fail Problem.too_long }
   if at < word.size { fail Problem.not_a_number }
   value
 }
 
-// Adds a run of digits to the end of `value`, and returns their count. It stops early once the
-// value is too large for a component.
-inline fn add_digits(
-  text: [u8],
-  edit at: Size,
-  edit value: Int,
-  earlier: ProofOnly<List<u8>>,
-) -> Int {
-  proved require at <= text.size, value == value_of_digits(earlier, 10)
+// Reads a run of digits into `value`, and returns their count. It stops early once the value has
+// more than nine.
+inline fn add_digits(text: [u8], edit at: Size, edit value: Int) -> Int {
+  proved require at <= text.size, value == 0
   claim old at <= at, result == at - old at, is_digit_run(text, old at, at, value)
-  claim value == value_of_digits(earlier + text[old at..at], 10)
 
   start = at
   while at < text.size and text[at].is_digit() and value <= max_component {
-    // `earlier` is the digits that `value` began with.
-    invariant start <= at <= text.size, value == value_of_digits(earlier + text[start..at], 10)
+    invariant start <= at <= text.size, value == value_of_digits(text[start..at], 10)
 
     value = value * 10 + Int(text[at] - '0')
     at += 1
@@ -162,13 +160,18 @@ pub inline fn write(value: Component, decimals: Decimals, edit text: [u8], edit 
   }
 }
 
-// For a report. The value needn't fit in a component.
-pub fn to_text(value: Size, decimals: Decimals) -> Text {
-  claim value_of(result, decimals) == value
+// For a report or a fill. The value needn't fit in a component.
+pub fn to_text(value: Int, decimals: Decimals) -> Text {
+  require value > Int.min_value()
+  claim result == long_numeral(value, decimals), value_of(result, decimals) == value
 
-  proof report_reads_back(value, decimals)
-  unit = powers_of_ten[decimals]
-  if decimals == 0 { "{value}" } else { "{value / unit}.{(value % unit).zero_pad(decimals)}" }
+  proof long_numeral_reads_back(value, decimals)
+  (sign, size, unit) = (if value < 0 { "-" } else { "" }, value.abs(), powers_of_ten[decimals])
+  if decimals == 0 {
+    "{sign}{size}"
+  } else {
+    "{sign}{size / unit}.{(size % unit).zero_pad(decimals)}"
+  }
 }
 
 // Reads an error limit. Winds have no finer digits than the grid's, so the limit's are dropped.
@@ -187,7 +190,7 @@ pub fn read_limit(text: Str, decimals: Decimals) -> MaxError {
   var at: Size = 0
   shortened = "0{whole}.{(fraction else "").first_bytes(decimals)}"
   proof drops_decimals(text, shortened, decimals)
-  read(shortened, edit at, decimals)
+  MaxError.of(read(shortened, edit at, decimals)) else fail Problem.too_large
 }
 
 // Whether `limit` is the most units of the last decimal that fit in the number that `text` gives.

@@ -25,7 +25,8 @@ test "a number that can't be held exactly is refused" {
     each("1000000000", "-1000000000", "99999999999999999999999"),
     0,
   ) fails Problem.too_large
-  expect read_all(each("10000000", "10000000.00"), 2) fails Problem.too_large
+  expect read_all(each("1000000000", "1000000000.00"), 2) fails Problem.too_large
+  expect read_all("0.{each("9", "0").repeat(30)}", 9) fails Problem.too_precise
   expect read_all(each("", "-", ".", "nan", "+1"), 2) fails Problem.not_a_number
 }
 
@@ -46,6 +47,12 @@ test "writing matches a plain version, and reading undoes it" (
   fraction = if decimals > 0 { ".{(size % unit).zero_pad(decimals)}" } else { "" }
   expect written(value, decimals) == "{sign}{size / unit}{fraction}"
   expect read_all(written(value, decimals), decimals) == value
+}
+
+test "a number with nine digits on each side of its point is read and written" {
+  (text, value) = each(("999999999.999999999", 10.pow(18) - 1), ("-1.000000001", -1_000_000_001))
+  expect read_all(text, 9) == value
+  expect to_text(value, 9) == text
 }
 
 test "a limit is never rounded up" {

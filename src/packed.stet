@@ -5,8 +5,9 @@
 //   4 bytes   the height
 //   4 bytes   the rows in each band. The last band may have fewer
 //   4 bytes   the error limit, in units of the last decimal
-//   1 byte    the count of decimals, plus 128 if the grid has a fill
-//   4 bytes   only if it has one, the fill, signed and in units of the last decimal
+//   1 byte    the count of decimals, plus 128 if the grid has a fill, or 192 if it has a long one
+//   4 bytes   only if it has one, the fill, signed and in units of the last decimal. A long fill,
+//             which has more than nine digits, takes 8
 //   …         the bands, each after its length as a varint. Each can be decoded alone
 //   4 bytes   a CRC-32 of all of the above
 import crc
@@ -14,7 +15,7 @@ import cursor
 import leb128
 import parallel
 import ./band
-import ./grid { Decimals, Grid, Side, avoids }
+import ./grid { Decimals, Grid, Side, allows_fill, avoids }
 import ./sample { Sample }
 import ./steps { MaxError }
 import ./wind { Component }
@@ -23,6 +24,7 @@ part proofs/packed
 
 const magic = "SCP1"
 const fill_flag = 128
+const long_fill_flag = 192
 
 pub table Problem | message: Str {
   not_packed      | "this isn't a packed field"
@@ -36,8 +38,8 @@ data Header {
   band_rows: Side,
   max_error: MaxError,
   decimals: Decimals,
-  fill: Component?,
-}
+  fill: Int?,
+} where allows_fill(decimals, fill)
 
 fn Header.band_count(self) -> Int { @height.ceil_div(@band_rows) }
 
@@ -110,11 +112,16 @@ fn put_header(edit bytes: List<u8>, header: Header) {
   bytes.put_le32(u32(header.height))
   bytes.put_le32(u32(header.band_rows))
   bytes.put_le32(u32(header.max_error))
-  if header.fill is some(fill) {
-    bytes.push(u8(header.decimals + fill_flag))
-    bytes.put_le32(u32.wrap(fill))
-  } else {
-    bytes.push(u8(header.decimals))
+  match header.fill {
+    none => bytes.push(u8(header.decimals))
+    some(fill) if Component.of(fill) is not none => {
+      bytes.push(u8(header.decimals + fill_flag))
+      bytes.put_le32(u32.wrap(fill))
+    }
+    some(fill) => {
+      bytes.push(u8(header.decimals + long_fill_flag))
+      bytes.put_le64(u64.wrap(fill))
+    }
   }
 }
 
@@ -178,13 +185,15 @@ fn read_header(edit input: cursor.Cursor) -> Header {
   band_rows = Side.of(input.le32()) else fail Problem.malformed
   max_error = MaxError.of(input.le32()) else fail Problem.malformed
   flagged = input.u8()
-  decimals = Decimals.of(flagged % fill_flag) else fail Problem.malformed
-  fill: Component? = if flagged >= fill_flag {
-    Component.of(i32.wrap(input.le32())) else fail Problem.malformed
-  } else {
-    none
+  decimals = Decimals.of(flagged % 64) else fail Problem.malformed
+  fill: Int? = match flagged - decimals {
+    0 => none
+    packed.fill_flag => Int(Component.of(i32.wrap(input.le32())) else fail Problem.malformed)
+    packed.long_fill_flag => Int.wrap(input.le64())
+    else => fail Problem.malformed
   }
 
+  if not allows_fill(decimals, fill) { fail Problem.malformed }
   Header { width, height, band_rows, max_error, decimals, fill }
 }
 

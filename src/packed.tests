@@ -127,3 +127,20 @@ test "a forged fill is refused if it's too large, or if a wind has it" {
   bytes.store_le32(21, u32.wrap(each(1_000_000_000, -1_000_000_000, 3, -4)))
   expect decode(with_new_checksum(bytes)) fails :malformed
 }
+
+test "a fill of nine digits is packed as it was before there were longer ones" {
+  winds = [arrow(1_500_000, -2_250_000), none]
+  grid = Grid { ..with_fill(tiled_with_gaps(winds, 2, 1), -999_999_999), decimals: 6 }
+  expect codec.hex(encode(grid, 0))
+    == "534350310200000001000000000002000000000086013665c4331000fff8650357dafc8000000000"
+      + "0000001000fff88319987b0bbc00000000000000086fffffffffffc8000415feffffffd3fe4a69fcc4"
+}
+
+test "a long fill takes eight bytes, and is refused if it's forged too long" {
+  grid = with_fill(Grid { ..tiled([arrow(3, -4)], 2, 2), decimals: 6 }, -9_999_000_000)
+  var bytes = encode(grid, 0)
+  expect bytes[20..29] == [198, 0x40, 0x5e, 0x03, 0xac, 0xfd, 0xff, 0xff, 0xff]
+  expect decode(bytes) == grid
+  bytes.store_le64(21, u64.wrap(each(10.pow(15), -(10.pow(15)), Int.min_value(), 3)))
+  expect decode(with_new_checksum(bytes)) fails :malformed
+}

@@ -127,7 +127,7 @@ fn round_span(
   from: Size,
   to: Int,
   max_error: MaxError,
-  fill: Component?,
+  fill: Int?,
 ) {
   require to <= winds.size, cares.size == winds.size
   claim keeps_gaps(old winds, winds)
@@ -159,7 +159,7 @@ inline fn round_one(
   width: Side,
   i: Int,
   max_error: MaxError,
-  fill: Component?,
+  fill: Int?,
 ) {
   require 0 <= i < winds.size, cares.size == winds.size
   claim keeps_gaps(old winds, winds)
@@ -296,7 +296,7 @@ fn is_cell(i: Int, size: Size, start: Size, width: Side) -> Bool {
 
 // Rounds a wind to the widest step that moves it no further than `room`, and puts neither component
 // on the fill, where it would read as missing.
-inline fn round_within(wind: Wind, room: Int, max_error: MaxError, fill: Component?) -> Wind {
+inline fn round_within(wind: Wind, room: Int, max_error: MaxError, fill: Int?) -> Wind {
   require room >= 0
   claim distance(result, wind) <= room
   claim if Sample.of(result).has(fill) { result == wind }

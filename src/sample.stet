@@ -1,5 +1,5 @@
 // What a grid has at one place: a wind, or a gap where the wind is missing.
-import ./wind { Component, Wind, max_component }
+import ./wind { Wind, max_component }
 
 // A gap has this for both components. A `Wind?` would say the same, but it takes nine bytes, and
 // loops over those can't use vectors.
@@ -28,8 +28,8 @@ pub inline fn Sample.wind(self) -> Wind? {
 }
 
 // Whether this is a wind with `value` for either component.
-pub inline fn Sample.has(self, value: Component?) -> Bool {
-  value is some(number) and (@u == number or @v == number)
+pub inline fn Sample.has(self, value: Int?) -> Bool {
+  value is some(number) and not @is_gap() and (@u == number or @v == number)
 }
 
 // The larger of the changes in the two components. It's only meant for two winds, or two gaps.

@@ -309,6 +309,6 @@ for share in (0.2, 0.4):
     _, counts = check_spoiled(100, 150, with_gaps(light_and_variable, share))
     assert all(counts[title] > 0 for title in OUTCOMES)
 
-# All but the first of these fills are among the winds, on a step that they're rounded to.
-for fill in ("-9999.00", "0.00", "0.41", "-0.07"):
+# The first three of these fills are far from the winds. The rest are on a step that they're rounded to.
+for fill in ("-9999.00", "10000000.00", "-999999999.99", "0.00", "0.41", "-0.07"):
     check(f"fill {fill}", 60, 60, with_gaps(gusts_without(fill), 0.1), ["0.03", "0.2", "1"], fill)

@@ -78,21 +78,44 @@ pub proof fn has_only_number_bytes(word: [u8], decimals: Decimals) {
   claim word.size > 0, every c in word { is_in_numbers(c) }
 }
 
-// Whether `add_digits` may stop at `end`.
+// Whether `add_digits` may stop at `end`, with this value.
 spec fn is_digit_run(text: [u8], start: Int, end: Int, value: Int) -> Bool {
   0 <= start <= end <= text.size
     and (every i in start..end { '0' <= text[i] <= '9' })
+    and value == value_of_digits(text[start..end], 10)
     and (end == text.size or not '0' <= text[end] <= '9' or value > max_component)
 }
 
 // What `read` has found by the time that it tests it.
-spec fn is_scanned(text: [u8], start: Int, first: Int, point: Int, at: Int, value: Int) -> Bool {
+spec fn is_scanned(
+  text: [u8],
+  start: Int,
+  first: Int,
+  point: Int,
+  at: Int,
+  whole: Int,
+  fraction: Int,
+) -> Bool {
   0 <= start <= first <= point <= at <= text.size
     and first == start + Int(text.get(start) == '-')
-    and is_digit_run(text, first, point, value_of_digits(text[first..point], 10))
+    and is_digit_run(text, first, point, whole)
     and (at > point) == (text.get(point) == '.')
-    and (at == point or is_digit_run(text, point + 1, at, value))
-    and value == value_of_digits(text[first..point] + text[min(point + 1, at)..at], 10)
+    and if at == point { fraction == 0 } else { is_digit_run(text, point + 1, at, fraction) }
+}
+
+// The digits on each side of the point can be scaled apart, and those after it make less than 1.
+proof fn scales_parts(whole: [u8], fraction: [u8], decimals: Decimals) {
+  require are_digits(fraction), fraction.size <= decimals
+
+  scale = 10.power(decimals - fraction.size)
+  rest = value_of_digits(fraction, 10) * scale
+  claim value_of_digits(whole + fraction, 10) * scale
+    == value_of_digits(whole, 10) * 10.power(decimals) + rest
+  claim 0 <= rest < 10.power(decimals), value_of_digits(fraction, 10) <= max_component
+
+  joins_digits(whole, fraction)
+  joins_powers(fraction.size, decimals - fraction.size)
+  table_has_powers(fraction.size)
 }
 
 proof fn reads_number(
@@ -101,31 +124,33 @@ proof fn reads_number(
   first: Int,
   point: Int,
   at: Int,
-  value: Int,
+  whole: Int,
+  fraction: Int,
   decimals: Decimals,
 ) {
-  require is_scanned(text, start, first, point, at, value)
+  require is_scanned(text, start, first, point, at, whole, fraction)
 
   places = max(at - point - 1, 0)
-  is_valid = point - first + places > 0 and places <= decimals
+  is_valid = point - first + places > 0 and places <= decimals and whole <= max_component
   claim if is_valid {
-    size = value * powers_of_ten[decimals - places]
-    value_of(text[start..at], decimals) == if first > start { -size } else { size }
+    size = whole * powers_of_ten[decimals] + fraction * powers_of_ten[decimals - places]
+    value_of(text[start..at], decimals) == (if first > start { -size } else { size })
+      and size < (max_component + 1) * 10.power(decimals)
   }
 
   claim every end in start..text.size + 1 {
-    if has_component(text, start, end, decimals) {
-      at == end
-        and is_valid
-        and value <= max_component
-        and value * powers_of_ten[decimals - places] <= max_component
-    }
+    if has_number(text, start, end, decimals) { at == end and is_valid }
   } by {
-    stops_at_the_end(text, start, first, point, at, value, end, decimals)
+    stops_at_the_end(text, start, first, point, at, whole, fraction, end, decimals)
   }
 
   if not is_valid { return }
+  table_has_powers(decimals)
   table_has_powers(decimals - places)
+  scales_parts(text[first..point], text[at - places..at], decimals)
+  prove text[start..at]
+    == joined(first > start, text[first..point], at > point, text[at - places..at])
+  value_of_parts(first > start, text[first..point], at > point, text[at - places..at], decimals)
 }
 
 proof fn stops_at_the_end(
@@ -134,24 +159,27 @@ proof fn stops_at_the_end(
   first: Int,
   point: Int,
   at: Int,
-  value: Int,
+  whole: Int,
+  fraction: Int,
   end: Int,
   decimals: Decimals,
 ) {
-  require is_scanned(text, start, first, point, at, value),
-    has_component(text, start, end, decimals)
+  require is_scanned(text, start, first, point, at, whole, fraction),
+    has_number(text, start, end, decimals)
 
   places = max(at - point - 1, 0)
-  claim at == end, point - first + places > 0, places <= decimals, value <= max_component
-  claim value * powers_of_ten[decimals - places] <= max_component
+  claim at == end, point - first + places > 0, places <= decimals, whole <= max_component
 
   word = text[start..end]
   parts_of_value(word, decimals)
   true_point = start + point_of(word)
   true_places = max(end - true_point - 1, 0)
-  digits = text[first..true_point] + text[end - true_places..end]
-  table_has_powers(decimals - true_places)
-  valued_on(digits, 10, point - first + places)
+  (true_whole, true_fraction) = (text[first..true_point], text[end - true_places..end])
+  scales_parts(true_whole, true_fraction, decimals)
+  prove value_of_digits(true_whole, 10) <= max_component
+  valued_on(true_whole, 10, point - first)
+  prove point == true_point
+  valued_on(true_fraction, 10, places)
 }
 
 // What `write` writes.
@@ -247,7 +275,7 @@ proof fn drops_decimals(text: [u8], shortened: [u8], decimals: Decimals) {
     and value >= 0
     and is_limit(text, decimals, value)
   claim every limit: MaxError {
-    if is_limit(text, decimals, limit) { has_component(shortened, 0, shortened.size, decimals) }
+    if is_limit(text, decimals, limit) { has_number(shortened, 0, shortened.size, decimals) }
   }
 
   (kept, dropped) = (fraction[..places], fraction[places..])
@@ -264,18 +292,27 @@ proof fn drops_decimals(text: [u8], shortened: [u8], decimals: Decimals) {
   prove value * scale <= exact < (value + 1) * scale
 }
 
-proof fn report_reads_back(value: Size, decimals: Decimals) {
-  unit = powers_of_ten[decimals]
-  (whole, fraction) = (signed_decimal(value / unit), zero_padded(value % unit, decimals))
-  claim value_of(if decimals == 0 { whole } else { whole + ['.'] + fraction }, decimals) == value
+// What `to_text` writes.
+pub spec fn long_numeral(value: Int, decimals: Decimals) -> [u8] {
+  opaque
+  (size, unit) = (value.abs(), powers_of_ten[decimals])
+  fraction = if decimals > 0 { zero_padded(size % unit, decimals) } else { [] }
+  joined(value < 0, signed_decimal(size / unit), decimals > 0, fraction)
+}
 
+pub proof fn long_numeral_reads_back(value: Int, decimals: Decimals) {
+  claim value_of(long_numeral(value, decimals), decimals) == value
+
+  (size, unit) = (value.abs(), powers_of_ten[decimals])
+  (whole, fraction) = (signed_decimal(size / unit), zero_padded(size % unit, decimals))
   table_has_powers(decimals)
-  int_reads_back(value % unit, decimals)
-  prove value_of_digits(whole, 10) == value / unit, value_of_digits(fraction, 10) == value % unit
+  int_reads_back(size % unit, decimals)
+  prove value_of_digits(whole, 10) == size / unit, value_of_digits(fraction, 10) == size % unit
   if decimals > 0 {
     prove fraction.size == decimals
     joins_digits(whole, fraction)
-    value_of_parts(false, whole, true, fraction, decimals)
-    prove joined(false, whole, true, fraction) == whole + ['.'] + fraction
+    value_of_parts(value < 0, whole, true, fraction, decimals)
+  } else {
+    value_of_parts(value < 0, whole, false, [], decimals)
   }
 }

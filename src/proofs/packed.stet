@@ -4,17 +4,25 @@ spec fn le32_bytes(n: u32) -> [u8] {
   [u8.wrap(n), u8.wrap(n >> 8), u8.wrap(n >> 16), u8.wrap(n >> 24)]
 }
 
+spec fn le64_bytes(n: u64) -> [u8] { le32_bytes(u32.wrap(n)) + le32_bytes(u32.wrap(n >> 32)) }
+
 spec fn header_bytes(header: Header) -> [u8] {
-  claim result.size == if header.fill is none { 17 } else { 21 }
+  claim result.size == match header.fill {
+    none => 17
+    some(fill) => if Component.of(fill) is none { 25 } else { 21 }
+  }
 
   le32_bytes(u32(header.width))
     + le32_bytes(u32(header.height))
     + le32_bytes(u32(header.band_rows))
     + le32_bytes(u32(header.max_error))
-    + if header.fill is some(fill) {
-      [u8(header.decimals + fill_flag)] + le32_bytes(u32.wrap(fill))
-    } else {
-      [u8(header.decimals)]
+    + match header.fill {
+      none => [u8(header.decimals)]
+      some(fill) => if Component.of(fill) is none {
+        [u8(header.decimals + long_fill_flag)] + le64_bytes(u64.wrap(fill))
+      } else {
+        [u8(header.decimals + fill_flag)] + le32_bytes(u32.wrap(fill))
+      }
     }
 }
 

@@ -80,7 +80,9 @@ spec fn is_wind(word: [u8], notation: Notation) -> Bool {
 // Whether `read_component` would go from `start` to `end`.
 spec fn has_component(line: [u8], start: Int, end: Int, notation: Notation) -> Bool {
   0 <= start <= end <= line.size
-    and (numbers.has_component(line, start, end, notation.decimals) or is_nan(line[start..end]))
+    and (is_nan(line[start..end])
+      or (numbers.has_number(line, start, end, notation.decimals)
+        and (is_component(line[start..end], notation) or is_missing(line[start..end], notation))))
 }
 
 spec fn is_row(line: [u8], notation: Notation, width: Int) -> Bool {

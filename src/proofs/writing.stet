@@ -10,8 +10,15 @@ spec fn header_text(grid: Grid) -> [u8] {
     + signed_decimal(grid.decimals)
 }
 
+spec fn mark_text(notation: Notation) -> [u8] {
+  fill = notation.fill else return "nan"
+  numbers.long_numeral(fill, notation.decimals)
+}
+
+spec fn gap_text(notation: Notation) -> [u8] { mark_text(notation) + [','] + mark_text(notation) }
+
 spec fn wind_text(sample: Sample, notation: Notation) -> [u8] {
-  wind = filled(sample, notation.fill).wind() else return gap_text
+  wind = sample.wind() else return gap_text(notation)
   numbers.numeral(wind.u, notation.decimals) + [','] + numbers.numeral(wind.v, notation.decimals)
 }
 
@@ -63,8 +70,14 @@ proof fn wind_is_spelled(sample: Sample, notation: Notation) {
   require not sample.has(notation.fill)
   claim is_word(wind_text(sample, notation)),
     spells_wind(wind_text(sample, notation), notation, sample)
+  claim if notation.fill is some(fill) {
+    word_shows_fill(wind_text(sample, notation), sample, notation.decimals, fill)
+  }
 
-  wind = filled(sample, notation.fill).wind() else return joins_pair("nan", "nan", notation, sample)
+  if notation.fill is some(fill) { numbers.long_numeral_reads_back(fill, notation.decimals) }
+  wind =
+    sample.wind() else return joins_pair(mark_text(notation), mark_text(notation), notation, sample)
+
   numbers.numeral_reads_back(wind.u, notation.decimals)
   joins_pair(
     numbers.numeral(wind.u, notation.decimals),
@@ -90,6 +103,11 @@ proof fn row_has_words(row: [Sample], x: Int, notation: Notation) {
   words = row_text(row, x, notation).word_list()
   claim is_line(row_text(row, x, notation)), words.size == row.size - x
   claim every i in x..row.size { spells_wind(words[i - x], notation, row[i]) }
+  claim if notation.fill is some(fill) {
+    every i in x..row.size {
+      word_shows_fill(words[i - x], row[i], notation.decimals, fill)
+    }
+  }
 
   wind_is_spelled(row[x], notation)
   if x + 1 < row.size { row_has_words(row, x + 1, notation) }
@@ -98,6 +116,9 @@ proof fn row_has_words(row: [Sample], x: Int, notation: Notation) {
 proof fn row_is_spelled(row: [Sample], notation: Notation) {
   require row.size > 0, every sample in row { not sample.has(notation.fill) }
   claim is_line(row_text(row, 0, notation)), spells_row(row_text(row, 0, notation), notation, row)
+  claim if notation.fill is some(fill) {
+    row_shows_fill(row_text(row, 0, notation), row, notation.decimals, fill)
+  }
 
   row_has_words(row, 0, notation)
 }
@@ -142,6 +163,12 @@ proof fn rows_are_spelled(grid: Grid, y: Int) {
     spells_row(text.line_list()[i - y], notation_of(grid), grid.row(i))
   }
 
+  claim if grid.fill is some(fill) {
+    every i in y..grid.height {
+      row_shows_fill(text.line_list()[i - y], grid.row(i), grid.decimals, fill)
+    }
+  }
+
   row_is_spelled(grid.row(y), notation_of(grid))
   if y + 1 < grid.height { rows_are_spelled(grid, y + 1) }
 }
@@ -149,6 +176,7 @@ proof fn rows_are_spelled(grid: Grid, y: Int) {
 proof fn text_spells_grid(grid: Grid) {
   text = header_text(grid) + ['\n'] + winds_text(grid, 0, grid.winds.size)
   claim spells(text, grid)
+  claim if grid.fill is some(fill) { shows_fill(text, grid, fill) }
 
   header_is_spelled(grid)
   rows_are_written(grid, 0)
@@ -158,24 +186,4 @@ proof fn text_spells_grid(grid: Grid) {
   prove not text[trimmed.size - 1].is_space()
   prove trimmed_end(text) == trimmed
   one_more_line(header_text(grid), rows_text(grid, 0))
-}
-
-proof fn same_winds_text(plain: Grid, grid: Grid, fill: Component, end: Int) {
-  require grid.fill == fill, shows_fill(plain, grid, fill), 0 <= end <= grid.winds.size
-  decreases end
-  claim winds_text(plain, 0, end) == winds_text(grid, 0, end)
-
-  if end > 0 { same_winds_text(plain, grid, fill, end - 1) }
-}
-
-proof fn text_shows_fill(grid: Grid) {
-  text = header_text(grid) + ['\n'] + winds_text(grid, 0, grid.winds.size)
-  claim if grid.fill is some(fill) {
-    any plain: Grid { spells(text, plain) and shows_fill(plain, grid, fill) }
-  }
-
-  value = grid.fill else return
-  shown = Grid { ..grid, fill: none, winds: grid.winds.map(sample => filled(sample, value)) }
-  same_winds_text(shown, grid, value, grid.winds.size)
-  text_spells_grid(shown)
 }
