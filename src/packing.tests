@@ -36,3 +36,34 @@ test "a field that lacks 5% of its winds packs at most a quarter larger" {
   whole = pack(noisy_field(u, v, slope, 0), 50).bytes.size
   expect 4 * pack(noisy_field(u, v, slope, 5), 50).bytes.size <= 5 * whole
 }
+
+// The sum of twelve draws is close to a bell curve, and this one's deviation is `spread`.
+fn bell(edit rng: random.Rng, spread: F64) -> Int {
+  var sum = -6.0
+  for _ in 0..12 { sum += rng.float() }
+  (sum * spread).round().to_int() else panic("it's small")
+}
+
+// A steady wind with noise of 0.3. `u` and `v` are in units of the last decimal.
+fn steady_field(
+  u: Int,
+  v: Int,
+  width: Int,
+  height: Int,
+  decimals: Int,
+  percent_missing: Int,
+) -> Grid {
+  var noise = random.new(1), gaps = random.new(2)
+  spread = 0.3 * F64(10.pow(decimals))
+  winds: List<Wind?> = List.filled_by(width * height, _ => {
+    wind = arrow(u + bell(edit noise, spread), v + bell(edit noise, spread))
+    if gaps.below(100) < percent_missing { none } else { wind }
+  })
+
+  Grid { ..tiled_with_gaps(winds, width, height), decimals }
+}
+
+test "5% gaps in a steady westerly with one decimal cost no more than is promised" {
+  whole = pack(steady_field(100, 0, 600, 600, 1, 0), 5).bytes.size
+  expect 4 * pack(steady_field(100, 0, 600, 600, 1, 5), 5).bytes.size <= 5 * whole
+}
