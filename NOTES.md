@@ -50,8 +50,8 @@ None.
   size's bits count every place.
 - `compare` refuses grids whose gaps differ, and names the first such place in reading order.
 - Winds beside a hole that hides nothing are still rounded. With noise of 0.3 and a limit of 0.5, a
-  field that lacks 5% of its winds at random packs at most a quarter larger than the whole field, if
-  that field's noise survives rounding.
+  field of at least 100,000 places that lacks 5% of its winds at random grows by at most a quarter, or by
+  0.45 bits a place if that's more.
 - A grid of 5,424 by 5,424 takes seconds, even with one mazelike hole or a million small ones.
 - A cell is cut from its northwest corner to its southeast one. "Upper" is the northeast half.
 - An undecidable borderline case is a triangle with a cross product of 0, in which no other sign test

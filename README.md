@@ -61,11 +61,11 @@ far that a center moves in. `compare` refuses two grids whose gaps differ.
 - A hole that reaches the grid's edge has no whole rim, so it's never listed, and packing doesn't
   protect what it hides.
 
-With noise of 0.3 and a limit of 0.5, made-up fields that lacked 5% of their winds at random packed
-from a tenth smaller to a quarter larger than the whole ones. Those gaps take about 0.3 bits a place,
-which is a larger share of a field that packs to almost nothing. At 5,424 by 5,424, a field with a
-million small holes packed in 5 s, and one with a single mazelike hole in 6 to 10 s. Versions from
-before there were gaps refuse a packed file that has them.
+With noise of 0.3 and a limit of 0.5, a field of at least 100,000 places that lacks 5% of its winds at
+random grows by at most a quarter, or by 0.45 bits a place if that's more. Just saying where those gaps
+are takes about 0.3 bits a place, which is a large share of a field that packs to almost nothing. At
+5,424 by 5,424, a field with a million small holes packed in 5 s, and one with a single mazelike hole in
+6 to 10 s. Versions from before there were gaps refuse a packed file that has them.
 
 ## Gaps that are marked by a number
 
@@ -145,8 +145,8 @@ compiler.
 - That a damaged file is refused, and the words and line numbers of a refusal.
 - That files from the first version still decode, and that a grid without a fill is packed as it was.
   The proofs only tie the encoder to the decoder.
-- That rounding is as coarse as it should be, and so that files are small. That large grids take
-  seconds.
+- That rounding is as coarse as it should be, and so that files are small. What gaps cost, on made-up
+  fields. That large grids take seconds.
 
 **Neither:** a forged file can give a wrong grid, or claim one that's too large for memory. In that
 case `unpack` exits with 102, as any command does if memory runs out.

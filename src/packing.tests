@@ -1,5 +1,5 @@
 import random
-import ./helpers { Small, arrow, stormy, tiled_with_gaps }
+import ./helpers { Slight, Small, arrow, stormy, tiled_with_gaps }
 import ./wind { Wind }
 
 test "any grid passes the final check" (
@@ -31,39 +31,55 @@ fn noisy_field(u: Int, v: Int, slope: Int, percent_missing: Int) -> Grid {
   tiled_with_gaps(winds, 200, 200)
 }
 
-test "a field that lacks 5% of its winds packs at most a quarter larger" {
+test "these fields with two decimals grow by at most a quarter for 5% gaps" {
   (u, v, slope) = each((-840, 350, 0), (-500, -500, 5), (300, -2000, 20), (40, 20, 0))
   whole = pack(noisy_field(u, v, slope, 0), 50).bytes.size
   expect 4 * pack(noisy_field(u, v, slope, 5), 50).bytes.size <= 5 * whole
 }
 
-// The sum of twelve draws is close to a bell curve, and this one's deviation is `spread`.
-fn bell(edit rng: random.Rng, spread: F64) -> Int {
-  var sum = -6.0
-  for _ in 0..12 { sum += rng.float() }
-  (sum * spread).round().to_int() else panic("it's small")
+// Adds noise of 0.3 to a speed, and rounds it. The sum of twelve draws is close to a bell curve.
+fn noisy(edit rng: random.Rng, thousandths: Int, unit: Int) -> Int {
+  var noise = -6.0
+  for _ in 0..12 { noise += rng.float() }
+  ((F64(thousandths) / 1000.0 + 0.3 * noise) * F64(unit)).round().to_int() else panic("it's small")
 }
 
-// A steady wind with noise of 0.3. `u` and `v` are in units of the last decimal.
-fn steady_field(
-  u: Int,
-  v: Int,
-  width: Int,
-  height: Int,
-  decimals: Int,
-  percent_missing: Int,
-) -> Grid {
+// A flow from `u` and `v` with noise of 0.3. They're in tenths, and `slope` is in thousandths a
+// place.
+data Flow { u: Tenths, v: Tenths, slope: Slight, decimals: FewDecimals }
+type Tenths = Int where -200 <= it <= 200
+type FewDecimals = Int where 0 <= it <= 3
+
+fn packed_bits(flow: Flow, width: Int, height: Int, percent_missing: Int) -> Int {
   var noise = random.new(1), gaps = random.new(2)
-  spread = 0.3 * F64(10.pow(decimals))
-  winds: List<Wind?> = List.filled_by(width * height, _ => {
-    wind = arrow(u + bell(edit noise, spread), v + bell(edit noise, spread))
-    if gaps.below(100) < percent_missing { none } else { wind }
+  unit = 10.pow(flow.decimals)
+  winds: List<Wind?> = List.filled_by(width * height, i => {
+    u = noisy(edit noise, 100 * flow.u + flow.slope * (i / width), unit)
+    v = noisy(edit noise, 100 * flow.v + flow.slope * (i % width), unit)
+    if gaps.below(100) < percent_missing { none } else { arrow(u, v) }
   })
 
-  Grid { ..tiled_with_gaps(winds, width, height), decimals }
+  grid = Grid { ..tiled_with_gaps(winds, width, height), decimals: flow.decimals }
+  8 * pack(grid, unit / 2).bytes.size
+}
+
+fn expect_promised_cost(flow: Flow, width: Int, height: Int) {
+  whole = packed_bits(flow, width, height, 0)
+  growth = packed_bits(flow, width, height, 5) - whole
+  expect 4 * growth <= whole or 100 * growth <= 45 * width * height
 }
 
 test "5% gaps in a steady westerly with one decimal cost no more than is promised" {
-  whole = pack(steady_field(100, 0, 600, 600, 1, 0), 5).bytes.size
-  expect 4 * pack(steady_field(100, 0, 600, 600, 1, 5), 5).bytes.size <= 5 * whole
+  expect_promised_cost(Flow { u: 100, v: 0, slope: 0, decimals: 1 }, 600, 600)
+}
+
+type Shape = Int where 0 <= it <= 4
+
+test "5% gaps add at most a quarter, or 0.45 bits a place if that's more" (
+  flow: Flow,
+  shape: Shape,
+) {
+  set_time_limit(120s)
+  width = [317, 1, 3, 10_000, 100_000][shape]
+  expect_promised_cost(flow, width, 100_000.ceil_div(width))
 }
