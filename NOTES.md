@@ -1,7 +1,9 @@
 # Notes
 
 ## Open questions
-None.
+- Does rule 12 cover standard output and standard error when they weren't opened to add to? The refusal
+  is only asked for from descriptor 3 up, so for now it doesn't. `unpack X /dev/stdout 1<> log` writes over
+  the start of the log, as any program would, and `pack X /dev/stderr 2< log` replaces what it held.
 
 ## Rules that must always hold
 1. Packing never invents a calm point and never erases one: exactly the same triangles have one.

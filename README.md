@@ -35,7 +35,8 @@ toward the east, and v toward the north.
 
 Places are a column and a row, counted from 0. `compare` prints the same comparison for any two grids,
 so it also shows what another coder did to the centers. It exits with 1 unless all were kept exactly.
-Every command exits with 2 for a bad option or input, or an output that it can't write.
+Every command exits with 2 for a bad option or input, or an output that it can't write. An output such
+as /dev/fd/3 is refused unless its file is empty, but `unpack storm.scp /dev/stdout >> log` adds to the log.
 
 A made-up turbulent field of 5,424 by 5,424 winds, with two decimals, took 1.0 bits a component at a
 limit of 0.25, and 5.7 at a limit of 0. On four cores it packed in about 2 s and 550 MB, and unpacked
@@ -127,6 +128,8 @@ main terms, and `stet prove --list-claims` lists them. From nothing, they take a
   its index, and whether its rim changed.
 - `compare` finds that two grids agree exactly when no center was created, and no wind changed around a
   triangle with a calm point or a listed hole. Other winds may differ by any amount.
+- The search for a forgotten mark finds the first wind that has one of the four for both components,
+  and finds nothing if there's none.
 
 **Checked on every run as well:** `pack` decodes the bytes that it's about to save, and compares them
 with the original. It's proved that this check passes, so it only stops a fault of the machine or the
@@ -141,10 +144,12 @@ compiler.
   angles. It also checks whether a hole that changed counts as disturbed, changed in type, created or erased.
 - Reading the command line and the files, that a command doesn't refuse good input, and its exit code.
 - That `unpack`'s text and `pack`'s bytes reach the output, with nothing added. That an output file is
-  whole or isn't there, and never lands in an input or in another output.
+  whole or isn't there, and never lands in an input or in another output. That a descriptor's file
+  keeps what it held.
+- That `pack` prints its warning about a mark, and only without `--fill`.
 - That a damaged file is refused, and the words and line numbers of a refusal.
-- That files from the first version still decode, and that a grid without a fill is packed as it was.
-  The proofs only tie the encoder to the decoder.
+- That files from the first version still decode, and that a grid with no fill, or one of nine digits, is
+  packed as it was. The proofs only tie the encoder to the decoder.
 - That rounding is as coarse as it should be, and so that files are small. What gaps cost, on made-up
   fields. That large grids take seconds.
 
