@@ -108,6 +108,7 @@ inline fn add_digits(text: [u8], edit at: Size, edit value: Int) -> Int {
 
   start = at
   while at < text.size and text[at].is_digit() and value <= max_component {
+    // `value` is what the digits so far stand for.
     invariant start <= at <= text.size, value == value_of_digits(text[start..at], 10)
 
     value = value * 10 + Int(text[at] - '0')

@@ -59,20 +59,6 @@ spec fn point_of(word: [u8]) -> Int {
   first_digit(word) + (word[first_digit(word)..].find('.') else word.size - first_digit(word))
 }
 
-proof fn parts_of_value(word: [u8], decimals: Decimals) {
-  require value_of(word, decimals) is not none
-
-  (first, point) = (first_digit(word), point_of(word))
-  places = max(word.size - point - 1, 0)
-  claim first <= point <= word.size, point == word.size or word[point] == '.'
-  claim every i in first..word.size { i == point or '0' <= word[i] <= '9' }
-  claim point - first + places > 0, places <= decimals
-  claim value_of(word, decimals) is some(value)
-    and value.abs()
-      == value_of_digits(word[first..point] + word[word.size - places..], 10)
-        * 10.power(decimals - places)
-}
-
 pub proof fn has_only_number_bytes(word: [u8], decimals: Decimals) {
   require value_of(word, decimals) is not none
   claim word.size > 0, every c in word { is_in_numbers(c) }
@@ -114,7 +100,6 @@ proof fn scales_parts(whole: [u8], fraction: [u8], decimals: Decimals) {
   claim 0 <= rest < 10.power(decimals), value_of_digits(fraction, 10) <= max_component
 
   joins_digits(whole, fraction)
-  joins_powers(fraction.size, decimals - fraction.size)
   table_has_powers(fraction.size)
 }
 
@@ -146,10 +131,7 @@ proof fn reads_number(
 
   if not is_valid { return }
   table_has_powers(decimals)
-  table_has_powers(decimals - places)
   scales_parts(text[first..point], text[at - places..at], decimals)
-  prove text[start..at]
-    == joined(first > start, text[first..point], at > point, text[at - places..at])
   value_of_parts(first > start, text[first..point], at > point, text[at - places..at], decimals)
 }
 
@@ -171,14 +153,12 @@ proof fn stops_at_the_end(
   claim at == end, point - first + places > 0, places <= decimals, whole <= max_component
 
   word = text[start..end]
-  parts_of_value(word, decimals)
   true_point = start + point_of(word)
   true_places = max(end - true_point - 1, 0)
   (true_whole, true_fraction) = (text[first..true_point], text[end - true_places..end])
   scales_parts(true_whole, true_fraction, decimals)
   prove value_of_digits(true_whole, 10) <= max_component
   valued_on(true_whole, 10, point - first)
-  prove point == true_point
   valued_on(true_fraction, 10, places)
 }
 
@@ -306,7 +286,6 @@ pub proof fn long_numeral_reads_back(value: Int, decimals: Decimals) {
   (size, unit) = (value.abs(), powers_of_ten[decimals])
   (whole, fraction) = (signed_decimal(size / unit), zero_padded(size % unit, decimals))
   table_has_powers(decimals)
-  int_reads_back(size % unit, decimals)
   prove value_of_digits(whole, 10) == size / unit, value_of_digits(fraction, 10) == size % unit
   if decimals > 0 {
     prove fraction.size == decimals
