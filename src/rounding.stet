@@ -148,7 +148,11 @@ fn round_span(
     invariant has_had_care(old winds, winds, cares, width)
     invariant if avoids(old winds, fill) { avoids(winds, fill) }
 
+    spec before = winds
     round_one(edit winds, cares, start, width, i, max_error, fill)
+
+    // Without this step, the search is long, and its result has to be saved.
+    proof rims.care_adds_up(old winds, before, winds, cares, width)
   }
 }
 
