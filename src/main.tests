@@ -686,3 +686,118 @@ test "a fill works on either side of each limit inside the program" with scenari
   size = each("999.999999", "1000.000000", "2147.483647", "2147.483648", "4294.967296")
   expect_fill_works("{each("", "-")}{size}", 6)
 }
+
+test "compare shows a center whose type changed, and one that was only disturbed" with scenarios {
+  before = """
+    wind 11 2 0
+    3,-2 -1,-2 nan,nan 6,8 2,-4 nan,nan 1,3 1,-1 nan,nan -3,1 1,1
+    3,6 -1,6 nan,nan -6,12 -10,0 nan,nan -3,3 -3,-1 nan,nan -3,-3 1,-3
+
+    """
+
+  after = """
+    wind 11 2 0
+    -3,2 1,2 nan,nan 0,-10 -4,2 nan,nan 2,3 2,-1 nan,nan -3,1 1,1
+    -3,-6 1,-6 nan,nan 12,-6 8,6 nan,nan -6,3 -6,-1 nan,nan -3,-3 1,-3
+
+    """
+
+  expected = """
+    cell 0,0 upper: sink at 0.750,0.250 -> source at 0.750,0.250
+    cell 3,0 upper: clockwise inflow at 3.750,0.250 -> counterclockwise inflow at 3.750,0.250
+    cell 6,0 upper: clockwise ring at 6.750,0.250 -> clockwise ring at 6.750,0.250
+    cell 9,0 upper: source at 9.750,0.250 -> source at 9.750,0.250
+
+    triangles with              before     after
+    sink                             1         0
+    source                           1         2
+    counterclockwise inflow          0         1
+    clockwise inflow                 1         0
+    clockwise ring                   1         1
+    any calm point                   4         4
+
+    1 kept exactly, 1 disturbed, 2 changed in type, 0 created, 0 erased
+    missing winds: 6
+    largest error: 18
+
+    """
+
+  expect_comparison(before, after, CommandResult { exit_code: 1, stdout: expected })
+}
+
+test "a center on a cell's cut counts twice, and a new flat calm is listed" with scenarios {
+  before = """
+    wind 8 2 0
+    -1,-1 1,-1 nan,nan 0,0 0,0 nan,nan 1,0 1,0
+    -1,1 1,1 nan,nan 0,0 0,0 nan,nan 1,0 1,0
+
+    """
+
+  after = """
+    wind 8 2 0
+    1,1 1,1 nan,nan 0,0 0,0 nan,nan 1,0 1,0
+    1,1 1,1 nan,nan 0,0 0,0 nan,nan 0,0 1,0
+
+    """
+
+  expected = """
+    cell 0,0 upper: saddle at 0.500,0.500 (borderline) -> nothing
+    cell 0,0 lower: saddle at 0.500,0.500 (borderline) -> nothing
+    cell 6,0 lower: nothing -> flat calm
+
+    triangles with              before     after
+    saddle                           2         0
+    flat calm                        2         3
+    any calm point                   4         3
+
+    2 kept exactly, 0 disturbed, 0 changed in type, 1 created, 2 erased
+    missing winds: 4
+    largest error: 2
+
+    """
+
+  expect_comparison(before, after, CommandResult { exit_code: 1, stdout: expected })
+}
+
+test "a loosely spaced row keeps off its fill, within a limit that's rounded down" with scenarios {
+  expected = """
+    triangles with              before     after
+    any calm point                   0         0
+
+    0 kept exactly, 0 disturbed, 0 changed in type, 0 created, 0 erased
+    missing winds: 1
+    largest error: 0.5
+    packed size: 73 bytes, or 73.00 bits for each component
+
+    """
+
+  with_tool(() => {
+    write_file("grid", "wind 4 1 1\r\n -98.8,5.2\t-98.7,5  -99,-99.0 99.6,100.2\r\n")
+    expect run_command("pack grid small --max-error 0.59 --fill -99")
+      == CommandResult { stdout: expected }
+    expect run_command("unpack small /dev/stdout")
+      == CommandResult { stdout: "wind 4 1 1\n-98.7,5.1 -98.5,5.0 -99.0,-99.0 100.1,100.1\n" }
+  })
+}
+
+test "unpack refuses a file that only begins like a packed field" with scenarios {
+  with_tool(() => {
+    write_file("odd", "SCP1 and then some bytes that aren't a field\n")
+    expect run_command("unpack odd out") == refusal("odd: the packed field is damaged or cut short")
+  })
+}
+
+test "pack refuses a grid that's cut short in its last number" with scenarios {
+  with_tool(() => {
+    write_file("cut", "wind 2 2 1\n1.0,1.0 2.0,2.0\n1.0,1.0 2.0,2")
+    expect run_command("pack cut out -e 1") == refusal("cut: line 3: the last line doesn't end")
+  })
+}
+
+test "compare refuses the same winds with other decimals" with scenarios {
+  expect_comparison(
+    "wind 2 1 1\n1.0,1.0 2.0,2.0\n",
+    "wind 2 1 2\n1.00,1.00 2.00,2.00\n",
+    refusal("the grids need the same width, height and decimals"),
+  )
+}
