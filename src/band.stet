@@ -19,9 +19,9 @@ part proofs/band
 // Whether `bytes` are a band of these samples.
 pub spec fn holds(bytes: [u8], samples: [Sample], width: Side, max_error: MaxError) -> Bool {
   opaque
-  any us: List<u8>, vs: List<u8>, corrections: List<u8>, gaps: List<u8>, winds: List<Wind> {
-    bytes == joined(us, vs, corrections) + gaps
-      and mask.holds(gaps, winds, samples, width)
+  any us: List<u8>, vs: List<u8>, corrections: List<u8>, mask_bytes: List<u8>, winds: List<Wind> {
+    bytes == joined(us, vs, corrections) + mask_bytes
+      and mask.holds(mask_bytes, winds, samples, width)
       and parts_hold(us, vs, corrections, winds, width, max_error)
   }
 }
@@ -32,7 +32,8 @@ pub fn encode(samples: [Sample], width: Side, max_error: MaxError) -> List<u8> {
   claim never panics
 
   step = step_at(0, max_error)
-  mask.Parts { mask: gaps, winds, u_predictor, v_predictor } = mask.take_out(samples, width, step)
+  mask.Parts { mask: mask_bytes, winds, u_predictor, v_predictor } =
+    mask.take_out(samples, width, step)
   var us = List.filled(winds.size, Component(0)), vs = List.filled(winds.size, Component(0))
   var corrected = List<Int>()
   for i, wind in winds {
@@ -55,8 +56,8 @@ pub fn encode(samples: [Sample], width: Side, max_error: MaxError) -> List<u8> {
   cursor.put_length_prefixed(edit bytes, u_bytes)
   cursor.put_length_prefixed(edit bytes, v_bytes)
   cursor.put_length_prefixed(edit bytes, corrections)
-  bytes.extend(gaps)
-  prove bytes == joined(u_bytes, v_bytes, corrections) + gaps
+  bytes.extend(mask_bytes)
+  prove bytes == joined(u_bytes, v_bytes, corrections) + mask_bytes
   prove parts_hold(u_bytes, v_bytes, corrections, winds, width, max_error)
   bytes
 }
@@ -73,13 +74,13 @@ pub fn decode(bytes: [u8], width: Side, max_error: MaxError, edit samples: [Samp
 
   claim never panics
 
-  (u_bytes, v_bytes, corrections, gaps) = split(bytes) else fail Damaged {}
+  (u_bytes, v_bytes, corrections, mask_bytes) = split(bytes) else fail Damaged {}
 
   us = plane.decode(u_bytes, samples.size, width)
   vs = plane.decode(v_bytes, samples.size, width)
   var winds = List.filled(samples.size, Wind { u: 0, v: 0 })
   decode_corrections(corrections, us, vs, max_error, edit winds)
-  mask.put_back(gaps, winds, width, edit samples)
+  mask.put_back(mask_bytes, winds, width, edit samples)
 }
 
 fn split(bytes: [u8]) -> ([u8], [u8], [u8], [u8])? {
@@ -127,17 +128,18 @@ fn decode_corrections(
     }
 
     spec before = Progress { span: decoder.span, history }
-    proof has_next_gap(before, bytes, max_error, done)
-    gap = decoder.get_number(edit history.gap_model())
-    if gap > winds.size - done { fail Damaged {} }
-    spec after_gap = Progress { span: decoder.span, history }
+    proof has_next_skip(before, bytes, max_error, done)
+    skip = decoder.get_number(edit history.skip_model())
+    if skip > winds.size - done { fail Damaged {} }
+    spec after_skip = Progress { span: decoder.span, history }
     prove every original: List<Wind> {
       if corrects(bytes, us, vs, original, max_error) {
-        done + gap == next_corrected(original, step, done) and after_gap == before.after_gap(gap)
+        done + skip == next_corrected(original, step, done)
+          and after_skip == before.after_skip(skip)
       }
     }
 
-    for i in done..done + gap {
+    for i in done..done + skip {
       invariant every original: List<Wind> {
         if corrects(bytes, us, vs, original, max_error) {
           every k in 0..i { winds[k] == original[k] }
@@ -147,19 +149,26 @@ fn decode_corrections(
       winds[i] = Wind { u: scaled(us[i], step), v: scaled(vs[i], step) }
     }
 
-    done += gap
+    done += skip
     if done == winds.size { break }
 
     prove every original: List<Wind> {
       if corrects(bytes, us, vs, original, max_error) {
         winds[..done].last() == original[..done].last()
-          and after_gap.after_wind(gap, original[..done].last(), original[done], max_error).span
+          and after_skip.after_wind(skip, original[..done].last(), original[done], max_error).span
             .contains(bytes)
       }
     }
 
-    wind =
-      get_wind(edit decoder, edit history, gap, winds[..done].last(), us[done], vs[done], max_error)
+    wind = get_wind(
+      edit decoder,
+      edit history,
+      skip,
+      winds[..done].last(),
+      us[done],
+      vs[done],
+      max_error,
+    )
     winds[done] = wind
     done += 1
   }
@@ -171,8 +180,8 @@ inline fn scaled(count: Component, step: Step) -> Component {
   Component.of(count * step) else fail Damaged {}
 }
 
-// Each correction has the count of winds since the last, a level, and a change in each component in
-// that level's steps. One more count reaches the end of the band.
+// Each correction has a skip, which is the count of winds since the last, then a level, and a
+// change in each component in that level's steps. One more skip reaches the end of the band.
 fn encode_corrections(winds: [Wind], corrected: [Int], max_error: MaxError) -> List<u8> {
   proved require lists_corrections(corrected, winds, widest_step(max_error), winds.size)
   claim Progress.new().last_span(winds, max_error, 0).ends_in(result)
@@ -187,33 +196,33 @@ fn encode_corrections(winds: [Wind], corrected: [Int], max_error: MaxError) -> L
 
     proof finds_correction(corrected, winds, widest_step(max_error), k)
     spec before = Progress { span: encoder.span, history }
-    encoder.put_number(edit history.gap_model(), i - done)
-    prove Progress { span: encoder.span, history } == before.after_gap(i - done)
+    encoder.put_number(edit history.skip_model(), i - done)
+    prove Progress { span: encoder.span, history } == before.after_skip(i - done)
     put_wind(edit encoder, edit history, i - done, winds[..i].last(), winds[i], max_error)
     done = i + 1
   }
 
   proof finds_correction(corrected, winds, widest_step(max_error), corrected.size)
-  encoder.put_number(edit history.gap_model(), winds.size - done)
+  encoder.put_number(edit history.skip_model(), winds.size - done)
   encoder.finish()
 }
 
-// Writes the rest of a correction, after its gap. `last` is the wind before this one.
+// Writes the rest of a correction, after its skip. `last` is the wind before this one.
 fn put_wind(
   edit encoder: Encoder,
   edit history: History,
-  gap: Int,
+  skip: Int,
   last: Wind?,
   wind: Wind,
   max_error: MaxError,
 ) {
   claim Progress { span: encoder.span, history }
     == Progress { span: old encoder.span, history: old history }.after_wind(
-      gap, last, wind, max_error,
+      skip, last, wind, max_error,
     )
   claim never panics
 
-  history.note_gap(gap)
+  history.note_skip(skip)
   level = widest_level(wind, max_error)
   encoder.put_number(edit history.level_model(), level)
   history.note_level(level)
@@ -228,7 +237,7 @@ fn put_wind(
 fn get_wind(
   edit decoder: Decoder,
   edit history: History,
-  gap: Int,
+  skip: Int,
   last: Wind?,
   u: Component,
   v: Component,
@@ -237,19 +246,20 @@ fn get_wind(
   spec before = Progress { span: old decoder.span, history: old history }
   claim decoder.bytes == old decoder.bytes
   claim every put: Wind {
-    if before.after_wind(gap, last, put, max_error).span.contains(decoder.bytes)
+    if before.after_wind(skip, last, put, max_error).span.contains(decoder.bytes)
         and u == nearest_count(put.u, widest_step(max_error))
         and v == nearest_count(put.v, widest_step(max_error)) {
       succeeds
         and result == put
-        and Progress { span: decoder.span, history } == before.after_wind(gap, last, put, max_error)
+        and Progress { span: decoder.span, history }
+          == before.after_wind(skip, last, put, max_error)
     }
   }
 
   claim never panics
 
-  proof finds_wind(Progress { span: decoder.span, history }, decoder.bytes, gap, last, max_error)
-  history.note_gap(gap)
+  proof finds_wind(Progress { span: decoder.span, history }, decoder.bytes, skip, last, max_error)
+  history.note_skip(skip)
   level = Level.of(decoder.get_number(edit history.level_model())) else fail Damaged {}
   history.note_level(level)
   (step, fine) = (step_at(0, max_error), step_at(level, max_error))
@@ -290,7 +300,7 @@ type History {
   is_in_run: Bool,
   level: Level,
   is_same_level: Bool,
-  gaps: [Model; 2],
+  skips: [Model; 2],
   levels: [Model; 31],
   changes: [[Model; 31]; 2],
 }
@@ -300,13 +310,13 @@ fn History.new() -> History {
     is_in_run: false,
     level: 0,
     is_same_level: false,
-    gaps: [Model.new(); 2],
+    skips: [Model.new(); 2],
     levels: [Model.new(); 31],
     changes: [[Model.new(); 31]; 2],
   }
 }
 
-fn History.gap_model(self) -> edit Model { @gaps[Int(@is_in_run)] }
+fn History.skip_model(self) -> edit Model { @skips[Int(@is_in_run)] }
 
 fn History.level_model(self) -> edit Model {
   @levels[if @is_in_run { @level } else { 0 }]
@@ -314,7 +324,7 @@ fn History.level_model(self) -> edit Model {
 
 fn History.change_model(self) -> edit Model { @changes[Int(@is_in_run and @is_same_level)][@level] }
 
-fn History.note_gap(edit self, gap: Int) { @is_in_run = gap == 0 }
+fn History.note_skip(edit self, skip: Int) { @is_in_run = skip == 0 }
 
 fn History.note_level(edit self, level: Level) {
   @is_same_level = level == @level

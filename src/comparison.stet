@@ -75,9 +75,9 @@ pub fn compare(before: Grid, after: Grid) -> Comparison {
   claim terminates
 
   var found = compare_triangles(before, after)
-  gaps = holes.find(before)
-  found.holes = hole_comparison.compare(before, after, gaps)
-  found.missing = gaps.missing
+  all_holes = holes.find(before)
+  found.holes = hole_comparison.compare(before, after, all_holes)
+  found.missing = all_holes.missing
   found
 }
 

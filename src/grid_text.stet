@@ -201,7 +201,7 @@ fn parse_row(line: [u8], notation: Notation, edit row: [Sample]) {
   for x in 0..row.size {
     // It's at the start of word x, and each word before that has given its wind.
     invariant is_at_word(line, at, x)
-      and is_gap(line, at, at)
+      and is_space_run(line, at, at)
       and every i in 0..x { spells_wind(line.word_list()[i], notation, row[i]) }
 
     proof finds_wind(line, x, at, notation, row.size)
@@ -263,7 +263,7 @@ fn end_of_nan(line: [u8], start: Size) -> Size? {
 // Returns whether there were any.
 inline fn skip_spaces(line: [u8], edit at: Size) -> Bool {
   proved require at <= line.size
-  claim is_gap(line, old at, at), result == (at > old at)
+  claim is_space_run(line, old at, at), result == (at > old at)
 
   start = at
   while at < line.size and line[at] is ' ' | '\t' { at += 1 }
@@ -346,7 +346,7 @@ fn piece_text(grid: Grid, start: Int, end: Int) -> List<u8> {
   claim result == winds_text(grid, start, end)
   claim never panics
 
-  gap = write_gap(notation_of(grid))
+  gap = gap_word(notation_of(grid))
   var text = List.filled((end - start) * (sample_room(gap) + 1), u8(0))
   var at: Size = 0, x = start % grid.width
   for i, sample in grid.winds[start..end] {
@@ -362,7 +362,8 @@ fn piece_text(grid: Grid, start: Int, end: Int) -> List<u8> {
   text
 }
 
-fn write_gap(notation: Notation) -> Text {
+// The word that stands for each gap, such as nan,nan.
+fn gap_word(notation: Notation) -> Text {
   claim result == gap_text(notation), result.size <= 64
 
   mark = if notation.fill is some(fill) { numbers.to_text(fill, notation.decimals) } else { "nan" }

@@ -17,18 +17,18 @@ pub fn Breeze.wind(self) -> Wind { arrow(@u, @v) }
 
 pub type Small = Int where 1 <= it <= 9
 
-// Repeats the winds until they fill the grid. With none, it's all calm.
+// Repeats the winds until they cover the grid. With none, it's all calm.
 pub fn tiled(winds: [Wind], width: Int, height: Int) -> Grid {
   tiled_with_gaps(winds.map(wind => some(wind)), width, height)
 }
 
 // The same, where none is a gap.
 pub fn tiled_with_gaps(winds: [Wind?], width: Int, height: Int) -> Grid {
-  filling = List.filled_by(width * height, i => {
+  samples = List.filled_by(width * height, i => {
     sample_of(if winds.is_empty() { arrow(0, 0) } else { winds[i % winds.size] })
   })
 
-  Grid { width, height, decimals: 0, winds: filling }
+  Grid { width, height, decimals: 0, winds: samples }
 }
 
 // A westerly with a storm and a saddle in it, and a little noise.

@@ -9,7 +9,7 @@ import ./wind { Component, Wind }
 
 // Whether `mask` turns these winds into these samples.
 pub spec fn holds(mask: [u8], winds: [Wind], samples: [Sample], width: Side) -> Bool {
-  fills(winds, samples)
+  has_every_wind(winds, samples)
     and if mask.size == 0 {
       every sample in samples { not sample.is_gap() }
     } else {
@@ -17,7 +17,8 @@ pub spec fn holds(mask: [u8], winds: [Wind], samples: [Sample], width: Side) -> 
     }
 }
 
-spec fn fills(winds: [Wind], samples: [Sample]) -> Bool {
+// Whether `winds` matches the samples wherever they aren't gaps.
+spec fn has_every_wind(winds: [Wind], samples: [Sample]) -> Bool {
   winds.size == samples.size
     and every i in 0..samples.size { samples[i].is_gap() or samples[i] == Sample.of(winds[i]) }
 }
@@ -62,7 +63,8 @@ fn make_up_winds(
 
   var us = winds.map(wind => Component(nearest_count(wind.u, step)))
   var vs = winds.map(wind => Component(nearest_count(wind.v, step)))
-  predictors = (plane.fill(edit us, flags, width), plane.fill(edit vs, flags, width))
+  predictors =
+    (plane.predict_flagged(edit us, flags, width), plane.predict_flagged(edit vs, flags, width))
   for i, flag in flags {
     if flag == 0 { continue }
     u = Component.of(us[i] * step) else continue

@@ -164,19 +164,19 @@ inline fn Walk.advance(edit self, guess: Guess, value: Component) {
 }
 
 // Replaces each value whose flag isn't 0 with its prediction, and returns the predictor.
-pub fn fill(edit values: [Component], flags: [Component], width: Side) -> Predictor {
+pub fn predict_flagged(edit values: [Component], flags: [Component], width: Side) -> Predictor {
   require flags.size == values.size
   claim never panics
 
   // A predictor feeds on its own guesses, so each is judged by a whole walk.
-  misses = Predictor.all.map(predictor => fill_by(edit values, flags, width, predictor))
+  misses = Predictor.all.map(predictor => predict_flagged_by(edit values, flags, width, predictor))
   best = Predictor.all[misses.find_min_by(total => total) else panic("there are predictors")]
-  _ = fill_by(edit values, flags, width, best)
+  _ = predict_flagged_by(edit values, flags, width, best)
   best
 }
 
 // Returns the sum of the squares of its misses, for the values that it left alone.
-simd fn fill_by(
+simd fn predict_flagged_by(
   edit values: [Component],
   flags: [Component],
   width: Side,

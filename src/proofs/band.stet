@@ -69,12 +69,12 @@ spec fn lists_corrections(corrected: [Int], winds: [Wind], step: Step, end: Int)
   0 <= end <= winds.size
     and (every i in corrected { 0 <= i < end })
     and (every k in 0..corrected.size {
-      corrected[k] == next_corrected(winds, step, start_of_gap(corrected, k))
+      corrected[k] == next_corrected(winds, step, start_of_skip(corrected, k))
     })
-    and next_corrected(winds, step, start_of_gap(corrected, corrected.size)) >= end
+    and next_corrected(winds, step, start_of_skip(corrected, corrected.size)) >= end
 }
 
-spec fn start_of_gap(corrected: [Int], k: Int) -> Int {
+spec fn start_of_skip(corrected: [Int], k: Int) -> Int {
   require 0 <= k <= corrected.size
 
   if k == 0 { 0 } else { corrected[k - 1] + 1 }
@@ -82,7 +82,7 @@ spec fn start_of_gap(corrected: [Int], k: Int) -> Int {
 
 proof fn finds_correction(corrected: [Int], winds: [Wind], step: Step, k: Int) {
   require lists_corrections(corrected, winds, step, winds.size), 0 <= k <= corrected.size
-  claim next_corrected(winds, step, start_of_gap(corrected, k))
+  claim next_corrected(winds, step, start_of_skip(corrected, k))
     == (corrected.get(k) else winds.size)
 }
 
@@ -91,23 +91,23 @@ spec data Progress { span: Span, history: History }
 
 spec fn Progress.new() -> Progress { Progress { span: Span.whole(), history: History.new() } }
 
-spec fn Progress.after_gap(self, gap: Natural) -> Progress {
+spec fn Progress.after_skip(self, skip: Natural) -> Progress {
   var history = @history
   run = Int(history.is_in_run)
-  model = history.gaps[run]
-  history.gaps[run] = model.after_number(gap)
-  Progress { span: range_coder.after_number(@span, model, gap), history }
+  model = history.skips[run]
+  history.skips[run] = model.after_number(skip)
+  Progress { span: range_coder.after_number(@span, model, skip), history }
 }
 
-spec fn Progress.after_level(self, gap: Int, level: Level) -> Progress {
+spec fn Progress.after_level(self, skip: Int, level: Level) -> Progress {
   var history = History {
     ..@history,
-    is_in_run: gap == 0,
+    is_in_run: skip == 0,
     level,
     is_same_level: level == @history.level,
   }
 
-  context = if gap == 0 { @history.level } else { 0 }
+  context = if skip == 0 { @history.level } else { 0 }
   model = history.levels[context]
   history.levels[context] = model.after_number(level)
   Progress { span: range_coder.after_number(@span, model, level), history }
@@ -124,17 +124,17 @@ spec fn Progress.after_change(self, number: Natural) -> Progress {
 // The level and the two changes that a correction has.
 spec data Numbers { level: Level, u: Natural, v: Natural }
 
-spec fn Progress.numbers(self, gap: Int, last: Wind?, wind: Wind, max_error: MaxError) -> Numbers {
+spec fn Progress.numbers(self, skip: Int, last: Wind?, wind: Wind, max_error: MaxError) -> Numbers {
   level = widest_level(wind, max_error)
   (step, fine) = (widest_step(max_error), step_at(level, max_error))
-  (near_u, near_v) = @after_level(gap, level).history
+  (near_u, near_v) = @after_level(skip, level).history
     .expected(last, count_of(wind.u, step) * step, count_of(wind.v, step) * step)
   Numbers { level, u: change(near_u, fine, wind.u), v: change(near_v, fine, wind.v) }
 }
 
 spec fn Progress.after_wind(
   self,
-  gap: Int,
+  skip: Int,
   last: Wind?,
   wind: Wind,
   max_error: MaxError,
@@ -143,8 +143,8 @@ spec fn Progress.after_wind(
 
   claim result.span.is_inside(@span)
 
-  Numbers { level, u, v } = @numbers(gap, last, wind, max_error)
-  @after_level(gap, level).after_change(u).after_change(v)
+  Numbers { level, u, v } = @numbers(skip, last, wind, max_error)
+  @after_level(skip, level).after_change(u).after_change(v)
 }
 
 // The span once the winds from `done` on have been corrected too.
@@ -154,18 +154,18 @@ spec fn Progress.last_span(self, winds: [Wind], max_error: MaxError, done: Int) 
   claim result.is_inside(@span)
 
   i = next_corrected(winds, widest_step(max_error), done)
-  next = @after_gap(i - done)
+  next = @after_skip(i - done)
   if i == winds.size { return next.span }
   next.after_wind(i - done, winds[..i].last(), winds[i], max_error)
     .last_span(winds, max_error, i + 1)
 }
 
-proof fn has_next_gap(before: Progress, bytes: [u8], max_error: MaxError, done: Int) {
+proof fn has_next_skip(before: Progress, bytes: [u8], max_error: MaxError, done: Int) {
   require done >= 0, bytes.size <= Size.max_items()
   claim every winds: List<Wind> {
     if done <= winds.size and before.last_span(winds, max_error, done).ends_in(bytes) {
       i = next_corrected(winds, widest_step(max_error), done)
-      next = before.after_gap(i - done)
+      next = before.after_skip(i - done)
       next.span.contains(bytes)
         and if i == winds.size {
           next.span.ends_in(bytes)
@@ -177,17 +177,17 @@ proof fn has_next_gap(before: Progress, bytes: [u8], max_error: MaxError, done: 
   }
 }
 
-proof fn finds_wind(before: Progress, bytes: [u8], gap: Int, last: Wind?, max_error: MaxError) {
+proof fn finds_wind(before: Progress, bytes: [u8], skip: Int, last: Wind?, max_error: MaxError) {
   require bytes.size <= Size.max_items()
   claim every put: Wind {
-    if before.after_wind(gap, last, put, max_error).span.contains(bytes) {
-      Numbers { level, u, v } = before.numbers(gap, last, put, max_error)
-      before.after_level(gap, level).span.contains(bytes)
-        and before.after_level(gap, level).after_change(u).span.contains(bytes)
-        and before.after_level(gap, level).after_change(u).after_change(v)
-          == before.after_wind(gap, last, put, max_error)
+    if before.after_wind(skip, last, put, max_error).span.contains(bytes) {
+      Numbers { level, u, v } = before.numbers(skip, last, put, max_error)
+      before.after_level(skip, level).span.contains(bytes)
+        and before.after_level(skip, level).after_change(u).span.contains(bytes)
+        and before.after_level(skip, level).after_change(u).after_change(v)
+          == before.after_wind(skip, last, put, max_error)
     }
   } by {
-    unfold before.after_wind(gap, last, put, max_error)
+    unfold before.after_wind(skip, last, put, max_error)
   }
 }

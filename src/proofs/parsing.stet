@@ -1,7 +1,7 @@
 part of grid_text
 
 // Whether `skip_spaces` would go from `start` to `end`.
-spec fn is_gap(line: [u8], start: Int, end: Int) -> Bool {
+spec fn is_space_run(line: [u8], start: Int, end: Int) -> Bool {
   0 <= start <= end <= line.size
     and (every i in start..end { line[i] is ' ' | '\t' })
     and (end == line.size or line[end] is not ' ' | '\t')
@@ -23,7 +23,7 @@ proof fn takes_word(text: [u8], end: Int) {
 }
 
 proof fn begins_row(line: [u8], at: Int) {
-  require is_gap(line, 0, at)
+  require is_space_run(line, 0, at)
   claim is_at_word(line, at, 0)
 }
 
@@ -45,7 +45,7 @@ proof fn reads_wind(
   notation: Notation,
   sample: Sample,
 ) {
-  require is_at_word(line, start, x), start < comma < end, is_gap(line, end, next)
+  require is_at_word(line, start, x), start < comma < end, is_space_run(line, end, next)
   require line[comma] == ',', next > end or end == line.size
   require spells_component(line[start..comma], notation, sample.wind()?.u)
   require spells_component(line[comma + 1..end], notation, sample.wind()?.v)
@@ -93,7 +93,7 @@ spec fn is_row(line: [u8], notation: Notation, width: Int) -> Bool {
 }
 
 proof fn finds_wind(line: [u8], x: Int, at: Int, notation: Notation, width: Int) {
-  require is_at_word(line, at, x), is_gap(line, at, at), x < width
+  require is_at_word(line, at, x), is_space_run(line, at, at), x < width
 
   end = at + line[at..].word_end(0)
   comma = at + line[at..end].find_or_end(',')
