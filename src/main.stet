@@ -1,4 +1,5 @@
-// The stormpack command. Only this module touches files.
+// The stormpack command. Only this module touches files, and outputs.stet is the part of it that
+// writes them.
 must not panic
 
 import cli
@@ -16,6 +17,8 @@ import ./packing
 import ./promises { is_faithful, keeps_every_center, keeps_gaps }
 import ./report
 import ./steps { MaxError }
+
+part outputs
 
 // Compresses a grid of winds without creating, erasing or changing its calm centers.
 // If a number marks the missing winds, give it to pack and compare, as in --fill -9999.
@@ -105,8 +108,7 @@ fn pack(from: Path, to: Path, limit: Str, fill: Str?) {
 
   // Without this step, the search for the first claim is too long.
   prove is_faithful(original, checked.decoded, max_error)
-  refuse_erasing(to)
-  io.save(to, checked.bytes)
+  save_packed(to, checked.bytes)
 
   // This comes first, since `| head` ends the program partway through the report.
   if fill is none { warn_of_marks(original, from, to) }
@@ -136,63 +138,7 @@ fn unpack(from: Path, to: Path) {
     fail Refused { message: "{from}: {problem.message}" }
   }
 
-  refuse_erasing(to)
-  if is_written_directly(to) {
-    file = file_changes.create(to, durable: false)
-    _ = grid_text.write(decoded, piece => file.add(piece))
-    file.close()
-  } else {
-    io.save_or_print(to, add => { _ = grid_text.write(decoded, add) })
-  }
-}
-
-// `save_or_print` syncs a descriptor's file, which fails if it has no name, and it only knows
-// /dev/null by that name.
-fn is_written_directly(to: Path) -> Bool {
-  file = io.stat(to) else return false
-  io.is_same_file(to, "/dev/null")
-    or (file.kind is :file and descriptor_of(to) is some(number) and not is_output_stream(number))
-}
-
-// Packing loses digits, so an original that was overwritten couldn't be had again.
-fn refuse_overwriting(from: Path, to: Path) {
-  if io.is_same_file(from, to) {
-    fail Refused { message: "{to}: the output would replace the input" }
-  }
-}
-
-// A descriptor's file is written from its start, even if it was opened to add to. Call this just
-// before the write, since the file may fill while the input is read.
-fn refuse_erasing(to: Path) {
-  file = io.stat(to) else return
-  if file.kind is :file and file.size > 0 and descriptor_of(to) is some(number) {
-    if not is_output_stream(number) { fail Refused { message: "{to}: the file isn't empty" } }
-  }
-}
-
-// Standard output and standard error are written from where they are, so they can be added to.
-fn is_output_stream(descriptor: Int) -> Bool { descriptor is 1 | 2 }
-
-// The number of the descriptor that a path names, however it's spelled, or is a link to. The limits
-// don't let it follow a chain of links, but a save refuses one that ends at a descriptor.
-fn descriptor_of(path: Path) -> Int? {
-  entry = try io.stat_no_follow(path)
-  if entry.kind is not :link { return none }
-  if entry.device == io.stat("/dev/fd")?.device { return (try path.name()).bytes.to_int() }
-  target = file_details.link_target(path)
-  (try (target.strip_prefix("/dev/fd/") else target.strip_prefix("/proc/self/fd/"))).to_int()
-}
-
-fn refuse_printing_into(path: Path) {
-  if would_spoil("/dev/stdout", path) {
-    fail Refused { message: "{path}: the comparison would be printed into this file" }
-  }
-}
-
-// Printing would spoil a grid or a packed field, but a terminal or /dev/null keeps nothing.
-fn would_spoil(stream: Path, path: Path) -> Bool {
-  file = io.stat(stream) else return false
-  file.kind is not :char_device and io.is_same_file(path, stream)
+  save_grid(to, decoded)
 }
 
 fn compare(before_path: Path, after_path: Path, fill: Str?) -> u8 {
