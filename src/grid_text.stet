@@ -207,11 +207,11 @@ fn parse_row(line: [u8], notation: Notation, edit row: [Sample]) {
     proof finds_wind(line, x, at, notation, row.size)
     if at == line.size { fail BadRow {} }
     spec start = at
-    u = read_component(line, edit at, notation)
+    u = read_component_or_nan(line, edit at, notation)
     spec comma = at
     if line.get(at) != ',' { fail BadRow {} }
     at += 1
-    v = read_component(line, edit at, notation)
+    v = read_component_or_nan(line, edit at, notation)
     row[x] = match (u, v) {
       (some(east), some(north)) => Sample.of(Wind { u: east, v: north })
       (none, none) => Sample.gap()
@@ -227,7 +227,7 @@ fn parse_row(line: [u8], notation: Notation, edit row: [Sample]) {
 }
 
 // Returns none for a nan or the fill.
-inline fn read_component(line: [u8], edit at: Size, notation: Notation) -> Component? {
+inline fn read_component_or_nan(line: [u8], edit at: Size, notation: Notation) -> Component? {
   proved require at <= line.size
   claim if succeeds {
     old at < at <= line.size and spells_component(line[old at..at], notation, result)
@@ -241,14 +241,10 @@ inline fn read_component(line: [u8], edit at: Size, notation: Notation) -> Compo
 
   // Trying the number first keeps a grid without gaps from paying for them.
   start = at
-  value = numbers.read(line, edit at, notation.decimals) catch problem {
+  numbers.read_component(line, edit at, notation.decimals, notation.fill) catch problem {
     at = end_of_nan(line, start) else fail problem
-    return none
+    none
   }
-
-  if value == notation.fill { return none }
-  component = Component.of(value) else fail numbers.Problem.too_large
-  component
 }
 
 fn end_of_nan(line: [u8], start: Size) -> Size? {

@@ -1,4 +1,10 @@
 // Reads and writes decimal numbers exactly, as whole numbers of their last place.
+//
+// Each kind of number has a reader, which enforces its bound:
+//
+//   read_fill       nine digits before the point, or it's too_long
+//   read_component  nine digits in all, or it's too_large. One that equals the fill may be longer
+//   read_limit      nine digits in all, or it's too_large
 import ./grid { Decimals, allows_fill }
 import ./steps { MaxError }
 import ./wind { Component, max_component }
@@ -37,7 +43,7 @@ spec fn are_digits(text: [u8]) -> Bool {
   every c in text { '0' <= c <= '9' }
 }
 
-pub spec fn is_in_numbers(c: u8) -> Bool { '0' <= c <= '9' or c == '.' or c == '-' }
+spec fn is_in_numbers(c: u8) -> Bool { '0' <= c <= '9' or c == '.' or c == '-' }
 
 // Whether the text from `start` up to `end` is a number that `read` takes, and nothing after it
 // could be more of it.
@@ -48,8 +54,9 @@ pub spec fn has_number(text: [u8], start: Int, end: Int, decimals: Decimals) -> 
     and value.abs() < (max_component + 1) * 10.power(decimals)
 }
 
-// Reads the number that starts at `at`, and moves `at` past it. It may be as long as any fill.
-pub inline fn read(text: [u8], edit at: Size, decimals: Decimals) -> Int {
+// Reads the number that starts at `at`, and moves `at` past it. It only enforces a fill's bound,
+// which is the loosest.
+inline fn read(text: [u8], edit at: Size, decimals: Decimals) -> Int {
   proved require at <= text.size
   claim if succeeds {
     old at < at <= text.size
@@ -79,7 +86,7 @@ pub inline fn read(text: [u8], edit at: Size, decimals: Decimals) -> Int {
   proof reads_number(text, start, first, point, at, whole, fraction, decimals)
 
   if whole_digits + places == 0 { fail Problem.not_a_number }
-  if whole > max_component { fail Problem.too_large }
+  if whole > max_component { fail Problem.too_long }
   if places > decimals { fail Problem.too_precise }
   size = whole * powers_of_ten[decimals] + fraction * powers_of_ten[decimals - places]
   if is_negative { -size } else { size }
@@ -95,9 +102,69 @@ pub fn read_fill(word: [u8], decimals: Decimals) -> Int {
   claim never panics
 
   var at: Size = 0
-  value = read(word, edit at, decimals) catch :too_large { fail Problem.too_long }
+  value = read(word, edit at, decimals)
   if at < word.size { fail Problem.not_a_number }
   value
+}
+
+// Reads the component that starts at `at`, and moves `at` past it. Returns none if it's the fill.
+pub inline fn read_component(
+  text: [u8],
+  edit at: Size,
+  decimals: Decimals,
+  fill: Int?,
+) -> Component? {
+  proved require at <= text.size
+  claim if succeeds {
+    old at < at <= text.size
+      and value_of(text[old at..at], decimals) is some(value)
+      and if value == fill { result is none } else { result is some(found) and found == value }
+  }
+
+  claim every end in old at..text.size + 1 {
+    if has_number(text, old at, end, decimals)
+        and value_of(text[old at..end], decimals) is some(value)
+        and (value == fill or value.abs() <= max_component) {
+      succeeds and at == end
+    }
+  }
+
+  claim never panics
+
+  number = read(text, edit at, decimals) catch :too_long { fail Problem.too_large }
+  if number == fill { return none }
+  component = Component.of(number) else fail Problem.too_large
+  component
+}
+
+// Reads an error limit. Winds have no finer digits than the grid's, so the limit's are dropped.
+pub fn read_limit(text: Str, decimals: Decimals) -> MaxError {
+  claim if succeeds { is_limit(text, decimals, result) }
+  claim every limit: MaxError {
+    if is_limit(text, decimals, limit) { succeeds }
+  }
+
+  claim never panics
+
+  (whole, fraction) = text.cut('.')
+  digits = whole + (fraction else "")
+  if digits.is_empty() or not digits.bytes.all(c => c.is_digit()) { fail Problem.not_a_number }
+
+  var at: Size = 0
+  shortened = "0{whole}.{(fraction else "").first_bytes(decimals)}"
+  proof drops_decimals(text, shortened, decimals)
+  number = read(shortened, edit at, decimals) catch :too_long { fail Problem.too_large }
+  MaxError.of(number) else fail Problem.too_large
+}
+
+// Whether `limit` is the most units of the last decimal that fit in the number that `text` gives.
+pub spec fn is_limit(text: [u8], decimals: Decimals, limit: Int) -> Bool {
+  (whole, fraction) = split_at_point(text)
+  digits = whole + fraction
+  scale = 10.power(fraction.size)
+  digits.size > 0
+    and are_digits(digits)
+    and limit * scale <= value_of_digits(digits, 10) * 10.power(decimals) < (limit + 1) * scale
 }
 
 // Reads a run of digits into `value`, and returns their count. It stops early once the value has
@@ -173,33 +240,4 @@ pub fn to_text(value: Int, decimals: Decimals) -> Text {
   } else {
     "{sign}{size / unit}.{(size % unit).zero_pad(decimals)}"
   }
-}
-
-// Reads an error limit. Winds have no finer digits than the grid's, so the limit's are dropped.
-pub fn read_limit(text: Str, decimals: Decimals) -> MaxError {
-  claim if succeeds { is_limit(text, decimals, result) }
-  claim every limit: MaxError {
-    if is_limit(text, decimals, limit) { succeeds }
-  }
-
-  claim never panics
-
-  (whole, fraction) = text.cut('.')
-  digits = whole + (fraction else "")
-  if digits.is_empty() or not digits.bytes.all(c => c.is_digit()) { fail Problem.not_a_number }
-
-  var at: Size = 0
-  shortened = "0{whole}.{(fraction else "").first_bytes(decimals)}"
-  proof drops_decimals(text, shortened, decimals)
-  MaxError.of(read(shortened, edit at, decimals)) else fail Problem.too_large
-}
-
-// Whether `limit` is the most units of the last decimal that fit in the number that `text` gives.
-pub spec fn is_limit(text: [u8], decimals: Decimals, limit: Int) -> Bool {
-  (whole, fraction) = split_at_point(text)
-  digits = whole + fraction
-  scale = 10.power(fraction.size)
-  digits.size > 0
-    and are_digits(digits)
-    and limit * scale <= value_of_digits(digits, 10) * 10.power(decimals) < (limit + 1) * scale
 }

@@ -24,10 +24,17 @@ test "a number that can't be held exactly is refused" {
   expect read_all(
     each("1000000000", "-1000000000", "99999999999999999999999"),
     0,
-  ) fails Problem.too_large
-  expect read_all(each("1000000000", "1000000000.00"), 2) fails Problem.too_large
+  ) fails Problem.too_long
+  expect read_all(each("1000000000", "1000000000.00"), 2) fails Problem.too_long
   expect read_all("0.{each("9", "0").repeat(30)}", 9) fails Problem.too_precise
   expect read_all(each("", "-", ".", "nan", "+1"), 2) fails Problem.not_a_number
+}
+
+test "a component or a limit is too large, whichever side of the point its digits are on" {
+  (word, decimals) = each(("1000000000", 0), ("1000000000.00", 2), ("10000000", 2), ("1", 9))
+  var at: Size = 0
+  expect read_component(word, edit at, decimals, none) fails Problem.too_large
+  expect read_limit(word, decimals) fails Problem.too_large
 }
 
 test "a number is written with all of its decimals" {

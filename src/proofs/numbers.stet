@@ -59,11 +59,6 @@ spec fn point_of(word: [u8]) -> Int {
   first_digit(word) + (word[first_digit(word)..].find('.') else word.size - first_digit(word))
 }
 
-pub proof fn has_only_number_bytes(word: [u8], decimals: Decimals) {
-  require value_of(word, decimals) is not none
-  claim word.size > 0, every c in word { is_in_numbers(c) }
-}
-
 // Whether `add_digits` may stop at `end`, with this value.
 spec fn is_digit_run(text: [u8], start: Int, end: Int, value: Int) -> Bool {
   0 <= start <= end <= text.size

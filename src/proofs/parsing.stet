@@ -77,7 +77,7 @@ spec fn is_wind(word: [u8], notation: Notation) -> Bool {
       or (is_missing(word[..comma], notation) and is_missing(word[comma + 1..], notation)))
 }
 
-// Whether `read_component` would go from `start` to `end`.
+// Whether `read_component_or_nan` would go from `start` to `end`.
 spec fn has_component(line: [u8], start: Int, end: Int, notation: Notation) -> Bool {
   0 <= start <= end <= line.size
     and (is_nan(line[start..end])
