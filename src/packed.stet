@@ -5,7 +5,7 @@
 //   4 bytes   the height
 //   4 bytes   the rows in each band. The last band may have fewer
 //   4 bytes   the error limit, in units of the last decimal
-//   1 byte    the count of decimals, plus 128 if the grid has a fill, or 192 if it has a long one
+//   1 byte    the count of decimals, plus 128 if the grid has a short fill, or 192 for a long one
 //   4 bytes   only if it has one, the fill, signed and in units of the last decimal. A long fill,
 //             which has more than nine digits, takes 8
 //   …         the bands, each after its length as a varint. Each can be decoded alone
@@ -18,13 +18,16 @@ import ./band
 import ./grid { Decimals, Grid, Side, allows_fill, avoids }
 import ./sample { Sample }
 import ./steps { MaxError }
-import ./wind { Component }
+import ./wind { Component, max_component }
 
 part proofs/packed
 
 const magic = "SCP1"
-const fill_flag = 128
-const long_fill_flag = 192
+
+// One byte has the count of decimals in its low six bits, and the form of the fill in the rest.
+const decimals_bits = 0b0011_1111
+const short_fill_flag = 0b1000_0000
+const long_fill_flag = 0b1100_0000
 
 pub table Problem | message: Str {
   not_packed      | "this isn't a packed field"
@@ -40,6 +43,9 @@ data Header {
   decimals: Decimals,
   fill: Int?,
 } where allows_fill(decimals, fill)
+
+// A short fill has at most nine digits in all, as a component does.
+fn is_short(fill: Int) -> Bool { -max_component <= fill <= max_component }
 
 fn Header.band_count(self) -> Int { @height.ceil_div(@band_rows) }
 
@@ -114,8 +120,8 @@ fn put_header(edit bytes: List<u8>, header: Header) {
   bytes.put_le32(u32(header.max_error))
   match header.fill {
     none => bytes.push(u8(header.decimals))
-    some(fill) if Component.of(fill) is not none => {
-      bytes.push(u8(header.decimals + fill_flag))
+    some(fill) if is_short(fill) => {
+      bytes.push(u8(header.decimals + short_fill_flag))
       bytes.put_le32(u32.wrap(fill))
     }
     some(fill) => {
@@ -185,10 +191,14 @@ fn read_header(edit input: cursor.Cursor) -> Header {
   band_rows = Side.of(input.le32()) else fail Problem.malformed
   max_error = MaxError.of(input.le32()) else fail Problem.malformed
   flagged = input.u8()
-  decimals = Decimals.of(flagged % 64) else fail Problem.malformed
+  decimals = Decimals.of(flagged & decimals_bits) else fail Problem.malformed
   fill: Int? = match flagged - decimals {
     0 => none
-    packed.fill_flag => Int(Component.of(i32.wrap(input.le32())) else fail Problem.malformed)
+    packed.short_fill_flag => {
+      number = Int(i32.wrap(input.le32()))
+      if not is_short(number) { fail Problem.malformed }
+      number
+    }
     packed.long_fill_flag => Int.wrap(input.le64())
     else => fail Problem.malformed
   }

@@ -21,7 +21,7 @@ spec fn header_bytes(header: Header) -> [u8] {
       some(fill) => if Component.of(fill) is none {
         [u8(header.decimals + long_fill_flag)] + le64_bytes(u64.wrap(fill))
       } else {
-        [u8(header.decimals + fill_flag)] + le32_bytes(u32.wrap(fill))
+        [u8(header.decimals + short_fill_flag)] + le32_bytes(u32.wrap(fill))
       }
     }
 }
