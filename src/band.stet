@@ -11,7 +11,7 @@ import ./plane
 import ./range_coder { Damaged, Decoder, Encoder, Model, Natural }
 import ./sample { Sample }
 import ./span { Span, max_symbols_per_byte }
-import ./steps { Level, MaxError, Step, nearest_count, step_at }
+import ./steps { Level, MaxError, Step, finest_level, level_count, nearest_count, step_at }
 import ./wind { Component, Wind }
 
 part proofs/band
@@ -301,8 +301,8 @@ type History {
   level: Level,
   is_same_level: Bool,
   skips: [Model; 2],
-  levels: [Model; 31],
-  changes: [[Model; 31]; 2],
+  levels: [Model; level_count],
+  changes: [[Model; level_count]; 2],
 }
 
 fn History.new() -> History {
@@ -311,8 +311,8 @@ fn History.new() -> History {
     level: 0,
     is_same_level: false,
     skips: [Model.new(); 2],
-    levels: [Model.new(); 31],
-    changes: [[Model.new(); 31]; 2],
+    levels: [Model.new(); level_count],
+    changes: [[Model.new(); level_count]; 2],
   }
 }
 
@@ -342,10 +342,10 @@ fn widest_level(wind: Wind, max_error: MaxError) -> Level {
   claim never panics
   claim terminates
 
-  for level in 0..30 {
+  for level in 0..finest_level {
     step = step_at(level, max_error)
     if wind.u % step == 0 and wind.v % step == 0 { return level }
   }
 
-  30
+  finest_level
 }

@@ -9,7 +9,7 @@ import ./leeway { leeway }
 import ./promises { is_on_east_edge, is_within, keeps_cell, keeps_centers, keeps_gaps, keeps_holes }
 import ./rims { Care, has_had_care, is_opposite, keeps_side, may_move }
 import ./sample { Sample, missing }
-import ./steps { MaxError, nearest_count, step_at }
+import ./steps { MaxError, finest_level, nearest_count, step_at }
 import ./wind { Component, Wind, distance }
 
 part proofs/rounding
@@ -217,6 +217,8 @@ inline fn is_steady(winds: [Sample], width: Side, i: Int, max_error: MaxError) -
     | ((high_u < 0) & (wind.u < -max_error))
     | ((low_v > 0) & (wind.v > max_error))
     | ((high_v < 0) & (wind.v < -max_error))
+
+  // A gap's u is `missing`, which is above every component, so any gap would be the highest.
   is_one_way & (high_u < missing)
 }
 
@@ -267,6 +269,9 @@ fn room_on_rims(wind: Wind, winds: [Sample], cares: [Care], width: Side, i: Int)
 
     gap = i + holes.step(way, width)
     if not (0 <= gap < winds.size and winds[gap].is_gap()) { continue }
+
+    // The neighbors on either side of the gap each make a triangle with it and this wind, so the
+    // sides to them are on its rim. Five sixths of a turn is one sixth the other way.
     for turn in [1, 5] {
       other = winds.get(i + holes.step((way + turn) % 6, width))?.wind() else continue
       room = min(room, room_on_side(wind, other, cares[gap]))
@@ -305,7 +310,7 @@ inline fn round_within(wind: Wind, room: Int, max_error: MaxError, fill: Int?) -
   claim distance(result, wind) <= room
   claim if Sample.of(result).has(fill) { result == wind }
 
-  for level in 0..30 {
+  for level in 0..finest_level {
     step = step_at(level, max_error)
     u = Component.of(nearest_count(wind.u, step) * step) else continue
     v = Component.of(nearest_count(wind.v, step) * step) else continue
@@ -313,5 +318,6 @@ inline fn round_within(wind: Wind, room: Int, max_error: MaxError, fill: Int?) -
     if distance(Wind { u, v }, wind) <= room { return Wind { u, v } }
   }
 
+  // The finest step is 1, which moves nothing.
   wind
 }

@@ -4,8 +4,11 @@ import ./wind { max_component }
 
 pub type MaxError = Int where 0 <= it <= max_component
 
-// Even the largest limit has a step of 1 by level 30.
-pub type Level = Int where 0 <= it <= 30
+// Even the largest limit has a step of 1 by this level.
+pub const finest_level = 30
+pub const level_count = finest_level + 1
+
+pub type Level = Int where 0 <= it <= finest_level
 
 pub type Step = Int where 1 <= it <= 2 * max_component + 1
 
