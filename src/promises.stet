@@ -33,10 +33,10 @@ pub spec fn keeps_every_center(before: Grid, after: Grid) -> Bool {
 }
 
 // Whether both triangles of every cell are kept. The lists are the part of a grid's that begins at
-// `start`.
-pub spec fn keeps_centers(before: [Sample], after: [Sample], start: Size, width: Side) -> Bool {
+// `offset`.
+pub spec fn keeps_centers(before: [Sample], after: [Sample], offset: Size, width: Side) -> Bool {
   after.size == before.size and every i in 0..before.size - width - 1 {
-    if not is_on_east_edge(start + i, width) { keeps_cell(before, after, i, width) }
+    if not is_on_east_edge(offset + i, width) { keeps_cell(before, after, i, width) }
   }
 }
 

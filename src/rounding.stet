@@ -28,6 +28,22 @@ pub fn round(grid: Grid, max_error: MaxError) -> Grid {
   round_in_stretches(grid, max_error, max(128 * grid.width, 1 << 16))
 }
 
+// All that it takes to round a list of winds, which may be only a part of the grid's.
+data Plan {
+  width: Side,
+  max_error: MaxError,
+  fill: Int?,
+  cares: [Care],  // One for each wind in the list.
+  offset: Size,   // How many of the grid's winds come before the list.
+}
+
+// The plan for `size` of the whole grid's winds, from `offset` on.
+inline fn Plan.for_part(self, offset: Size, size: Size) -> Plan {
+  require offset + size <= @cares.size
+
+  Plan { ..self, cares: @cares[offset..offset + size], offset }
+}
+
 // `stretch` is how many winds a core takes at a time.
 fn round_in_stretches(grid: Grid, max_error: MaxError, stretch: Int) -> Grid {
   require stretch > 0
@@ -42,6 +58,7 @@ fn round_in_stretches(grid: Grid, max_error: MaxError, stretch: Int) -> Grid {
   reach = grid.width + 1
   found = holes.find(grid)
   cares = rims.cares(grid, found)
+  plan = Plan { width: grid.width, max_error, fill: grid.fill, cares, offset: 0 }
 
   // Each core leaves the ends of its stretch alone, so that no two of them share a triangle.
   var winds = copy grid.winds
@@ -51,16 +68,7 @@ fn round_in_stretches(grid: Grid, max_error: MaxError, stretch: Int) -> Grid {
       if i >= start or is_near_an_end(i, winds.size, stretch, reach) { winds[i] == grid.winds[i] }
     }
 
-    round_span(
-      edit part,
-      cares[start..start + part.size],
-      start,
-      grid.width,
-      reach,
-      part.size - reach,
-      max_error,
-      grid.fill,
-    )
+    round_range(edit part, plan.for_part(start, part.size), reach, part.size - reach)
   })
 
   // The ends are then rounded by one core.
@@ -73,28 +81,10 @@ fn round_in_stretches(grid: Grid, max_error: MaxError, stretch: Int) -> Grid {
     start = index * stretch
     end = min(start + stretch, winds.size)
     spec untouched = winds
-    round_span(
-      edit winds,
-      cares,
-      0,
-      grid.width,
-      start,
-      min(start + reach, end),
-      max_error,
-      grid.fill,
-    )
+    round_range(edit winds, plan, start, min(start + reach, end))
     proof rims.care_adds_up(grid.winds, untouched, winds, cares, grid.width)
     spec half_done = winds
-    round_span(
-      edit winds,
-      cares,
-      0,
-      grid.width,
-      max(start + reach, end - reach),
-      end,
-      max_error,
-      grid.fill,
-    )
+    round_range(edit winds, plan, max(start + reach, end - reach), end)
     proof rims.care_adds_up(grid.winds, half_done, winds, cares, grid.width)
   }
 
@@ -117,64 +107,47 @@ spec fn is_near_an_end(i: Int, size: Int, stretch: Int, reach: Int) -> Bool {
   i % stretch < reach or i % stretch >= stretch - reach or i >= size - reach
 }
 
-// Rounds the winds from `from` up to `to`. `winds` and `cares` are the parts of a grid's lists
-// that begin at `start`.
-fn round_span(
-  edit winds: [Sample],
-  cares: [Care],
-  start: Size,
-  width: Side,
-  from: Size,
-  to: Int,
-  max_error: MaxError,
-  fill: Int?,
-) {
-  require to <= winds.size, cares.size == winds.size
+// Rounds the winds from `first` up to `end`.
+fn round_range(edit winds: [Sample], plan: Plan, first: Size, end: Int) {
+  require end <= winds.size, plan.cares.size == winds.size
   claim keeps_gaps(old winds, winds)
-  claim keeps_centers(old winds, winds, start, width)
-  claim has_had_care(old winds, winds, cares, width)
-  claim if avoids(old winds, fill) { avoids(winds, fill) }
-  claim is_within(old winds, winds, max_error)
+  claim keeps_centers(old winds, winds, plan.offset, plan.width)
+  claim has_had_care(old winds, winds, plan.cares, plan.width)
+  claim if avoids(old winds, plan.fill) { avoids(winds, plan.fill) }
+  claim is_within(old winds, winds, plan.max_error)
   claim every k in 0..winds.size {
-    if k < from or k >= to { winds[k] == (old winds)[k] }
+    if k < first or k >= end { winds[k] == (old winds)[k] }
   }
 
-  for i in from..to {
+  for i in first..end {
     // A triangle that each move keeps is kept by them all.
-    invariant keeps_centers(old winds, winds, start, width)
+    invariant keeps_centers(old winds, winds, plan.offset, plan.width)
 
     // No wind moves twice.
-    invariant is_within(old winds, winds, max_error)
-    invariant has_had_care(old winds, winds, cares, width)
-    invariant if avoids(old winds, fill) { avoids(winds, fill) }
+    invariant is_within(old winds, winds, plan.max_error)
+    invariant has_had_care(old winds, winds, plan.cares, plan.width)
+    invariant if avoids(old winds, plan.fill) { avoids(winds, plan.fill) }
 
     spec before = winds
-    round_one(edit winds, cares, start, width, i, max_error, fill)
+    round_one(edit winds, plan, i)
 
     // Without this step, the search is long, and its result has to be saved.
-    proof rims.care_adds_up(old winds, before, winds, cares, width)
+    proof rims.care_adds_up(old winds, before, winds, plan.cares, plan.width)
   }
 }
 
-inline fn round_one(
-  edit winds: [Sample],
-  cares: [Care],
-  start: Size,
-  width: Side,
-  i: Int,
-  max_error: MaxError,
-  fill: Int?,
-) {
-  require 0 <= i < winds.size, cares.size == winds.size
+inline fn round_one(edit winds: [Sample], plan: Plan, i: Int) {
+  require 0 <= i < winds.size, plan.cares.size == winds.size
   claim keeps_gaps(old winds, winds)
-  claim keeps_centers(old winds, winds, start, width)
-  claim has_had_care(old winds, winds, cares, width)
-  claim if avoids(old winds, fill) { avoids(winds, fill) }
-  claim winds[i].distance((old winds)[i]) <= max_error
+  claim keeps_centers(old winds, winds, plan.offset, plan.width)
+  claim has_had_care(old winds, winds, plan.cares, plan.width)
+  claim if avoids(old winds, plan.fill) { avoids(winds, plan.fill) }
+  claim winds[i].distance((old winds)[i]) <= plan.max_error
   claim every k in 0..winds.size {
     if k != i { winds[k] == (old winds)[k] }
   }
 
+  Plan { width, max_error, fill, cares, offset } = plan
   wind = winds[i].wind() else return
   room = if is_steady(winds, width, i, max_error) {
     max_error
@@ -182,7 +155,7 @@ inline fn round_one(
     min(
       max_error,
       min(
-        room_in_triangles(wind, winds, start, width, i),
+        room_in_triangles(wind, winds, offset, width, i),
         room_on_rims(wind, winds, cares, width, i),
       ),
     )
@@ -190,7 +163,7 @@ inline fn round_one(
 
   spec before = winds
   winds[i] = Sample.of(round_within(wind, room, max_error, fill))
-  proof move_keeps_centers(before, winds, start, width, i, room)
+  proof move_keeps_centers(before, winds, offset, width, i, room)
   proof moves_with_care(before, winds, cares, width, i, room)
 }
 
@@ -207,8 +180,8 @@ inline fn is_steady(winds: [Sample], width: Side, i: Int, max_error: MaxError) -
 
   wind = winds[i]
   var low_u = wind.u, high_u = wind.u, low_v = wind.v, high_v = wind.v
-  for offset in [-width - 1, -width, -1, 1, width, width + 1] {
-    other = winds[i + offset]
+  for step in [-width - 1, -width, -1, 1, width, width + 1] {
+    other = winds[i + step]
     (low_u, high_u) = (min(low_u, other.u), max(high_u, other.u))
     (low_v, high_v) = (min(low_v, other.v), max(high_v, other.v))
   }
@@ -223,24 +196,24 @@ inline fn is_steady(winds: [Sample], width: Side, i: Int, max_error: MaxError) -
 }
 
 // The least leeway that the wind has in any of its triangles.
-fn room_in_triangles(wind: Wind, winds: [Sample], start: Size, width: Side, i: Int) -> Int {
+fn room_in_triangles(wind: Wind, winds: [Sample], offset: Size, width: Side, i: Int) -> Int {
   (north, south) = (i - width, i + width)
   var room = Int.max_value()
-  if is_cell(i, winds.size, start, width) {
+  if is_cell(i, winds.size, offset, width) {
     room = min(room, room_between(wind, winds[south + 1], winds[i + 1]))
     room = min(room, room_between(wind, winds[south + 1], winds[south]))
   }
 
-  if is_cell(north - 1, winds.size, start, width) {
+  if is_cell(north - 1, winds.size, offset, width) {
     room = min(room, room_between(wind, winds[north - 1], winds[north]))
     room = min(room, room_between(wind, winds[north - 1], winds[i - 1]))
   }
 
-  if is_cell(i - 1, winds.size, start, width) {
+  if is_cell(i - 1, winds.size, offset, width) {
     room = min(room, room_between(wind, winds[i - 1], winds[south]))
   }
 
-  if is_cell(north, winds.size, start, width) {
+  if is_cell(north, winds.size, offset, width) {
     room = min(room, room_between(wind, winds[north], winds[i + 1]))
   }
 
@@ -299,8 +272,8 @@ fn room_on_side(wind: Wind, other: Wind, care: Care) -> Int {
 }
 
 // Whether the wind at i is a cell's northwest corner.
-fn is_cell(i: Int, size: Size, start: Size, width: Side) -> Bool {
-  i >= 0 and i + width + 1 < size and (start + i + 1) % width != 0
+fn is_cell(i: Int, size: Size, offset: Size, width: Side) -> Bool {
+  i >= 0 and i + width + 1 < size and (offset + i + 1) % width != 0
 }
 
 // Rounds a wind to the widest step that moves it no further than `room`, and puts neither component

@@ -46,7 +46,7 @@ proof fn moves_with_care(
 spec fn is_safe_move(
   before: [Sample],
   after: [Sample],
-  start: Size,
+  offset: Size,
   width: Side,
   i: Int,
   room: MaxError,
@@ -58,20 +58,20 @@ spec fn is_safe_move(
     and after[i].distance(before[i]) <= room
     and before[i].wind() is some(wind)
     and (is_steady(before, width, i, room)
-      or room <= room_in_triangles(wind, before, start, width, i))
+      or room <= room_in_triangles(wind, before, offset, width, i))
 }
 
 proof fn move_keeps_cell(
   before: [Sample],
   after: [Sample],
-  start: Size,
+  offset: Size,
   width: Side,
   i: Int,
   room: MaxError,
   cell: Int,
 ) {
-  require is_safe_move(before, after, start, width, i, room)
-  require 0 <= cell < before.size - width - 1, not is_on_east_edge(start + cell, width)
+  require is_safe_move(before, after, offset, width, i, room)
+  require 0 <= cell < before.size - width - 1, not is_on_east_edge(offset + cell, width)
   claim keeps_cell(before, after, cell, width)
 
   // The wind may be at any of the cell's four corners.
@@ -95,19 +95,19 @@ proof fn move_keeps_cell(
 proof fn move_keeps_centers(
   before: [Sample],
   after: [Sample],
-  start: Size,
+  offset: Size,
   width: Side,
   i: Int,
   room: MaxError,
 ) {
-  require is_safe_move(before, after, start, width, i, room)
-  claim keeps_centers(before, after, start, width)
+  require is_safe_move(before, after, offset, width, i, room)
+  claim keeps_centers(before, after, offset, width)
 
   prove every cell in 0..before.size - width - 1 {
-    if not is_on_east_edge(start + cell, width) { keeps_cell(before, after, cell, width) }
+    if not is_on_east_edge(offset + cell, width) { keeps_cell(before, after, cell, width) }
   } by {
-    if not is_on_east_edge(start + cell, width) {
-      move_keeps_cell(before, after, start, width, i, room, cell)
+    if not is_on_east_edge(offset + cell, width) {
+      move_keeps_cell(before, after, offset, width, i, room, cell)
     }
   }
 }
