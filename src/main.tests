@@ -23,6 +23,12 @@ const spoiled = """
 
   """
 
+// What a comparison counts when no triangle of either grid has a calm point.
+const empty_table = """
+  triangles with              before     after
+  any calm point                   0         0
+  """
+
 fn with_tool(scene: fn()) {
   files = [
     ("storm", storm),
@@ -174,7 +180,20 @@ fn expect_comparison(before: Str, after: Str, expected: CommandResult, options: 
   with_tool(() => {
     write_file("before", before)
     write_file("after", after)
-    expect run_command("compare before after{options}") == expected
+    expect run_command("compare before after {options}") == expected
+  })
+}
+
+// Packs and unpacks a grid of 3 by 3 with a storm's eye in its middle.
+fn expect_eye_comes_back(eye: Str, unpacked: Str, options: Str = "") {
+  with_tool(() => {
+    write_file("eye", eye)
+    result = run_command("pack eye small -e 2 {options}")
+    expect result.exit_code == 0
+    expect result.stdout.starts_with("hole 1,1 to 1,1: index 1 -> index 1\n\n")
+    expect run_command("unpack small out") == CommandResult {}
+    expect read_file("out") == unpacked
+    expect run_command("unpack small /dev/stdout") == CommandResult { stdout: unpacked }
   })
 }
 
@@ -233,8 +252,7 @@ test "compare shows what became of each hole" with scenarios {
     hole 13,1 to 13,1: index -1 -> nothing
     hole 17,1 to 17,1: index 1 -> borderline
 
-    triangles with              before     after
-    any calm point                   0         0
+    {empty_table}
 
     0 kept exactly, 1 disturbed, 2 changed in type, 1 created, 1 erased
     missing winds: 27
@@ -287,8 +305,7 @@ test "a calm side between two holes makes both borderline" with scenarios {
     hole 2,1 to 2,1: borderline -> borderline
     hole 1,2 to 1,2: borderline -> borderline
 
-    triangles with              before     after
-    any calm point                   0         0
+    {empty_table}
 
     2 kept exactly, 0 disturbed, 0 changed in type, 0 created, 0 erased
     missing winds: 3
@@ -316,14 +333,7 @@ test "a storm's eye comes back as a gap, and its rim exactly" with scenarios {
 
     """
 
-  with_tool(() => {
-    write_file("eye", eye)
-    result = run_command("pack eye small -e 2")
-    expect result.exit_code == 0
-    expect result.stdout.starts_with("hole 1,1 to 1,1: index 1 -> index 1\n\n")
-    expect run_command("unpack small out") == CommandResult {}
-    expect read_file("out") == unpacked
-  })
+  expect_eye_comes_back(eye, unpacked)
 }
 
 test "a grid may be all gaps, and its bits count every place" with scenarios {
@@ -394,7 +404,7 @@ test "compare treats a gap that's marked by the fill like any other" with scenar
 
     """
 
-  expect_comparison(before, after, CommandResult { stdout: expected }, " --fill -9999")
+  expect_comparison(before, after, CommandResult { stdout: expected }, "--fill -9999")
 }
 
 test "the fill's negative is an ordinary number" with scenarios {
@@ -402,8 +412,7 @@ test "the fill's negative is an ordinary number" with scenarios {
   expected = """
     hole 1,1 to 1,1: index 1 -> index 1
 
-    triangles with              before     after
-    any calm point                   0         0
+    {empty_table}
 
     0 kept exactly, 1 disturbed, 0 changed in type, 0 created, 0 erased
     missing winds: 3
@@ -412,13 +421,12 @@ test "the fill's negative is an ordinary number" with scenarios {
     """
 
   after = before.replace("-99.9", "-99.5")
-  expect_comparison(before, after, CommandResult { exit_code: 1, stdout: expected }, " --fill 99.9")
+  expect_comparison(before, after, CommandResult { exit_code: 1, stdout: expected }, "--fill 99.9")
 }
 
 test "without --fill, -9999 is an ordinary number" with scenarios {
   expected = """
-    triangles with              before     after
-    any calm point                   0         0
+    {empty_table}
 
     0 kept exactly, 0 disturbed, 0 changed in type, 0 created, 0 erased
     largest error: 3
@@ -437,7 +445,7 @@ test "compare finds the fill's gaps in the second grid too" with scenarios {
     "wind 3 2 0\n5,5 5,5 5,5\nnan,nan 5,5 5,5\n",
     "wind 3 2 0\n5,5 5,5 5,5\n-9999,-9999 5,5 -9999,-9999\n",
     refusal("the grids need the same gaps, but only one has a wind at 2,1"),
-    " --fill -9999",
+    "--fill -9999",
   )
 }
 
@@ -458,12 +466,7 @@ test "unpack writes the fill at every gap, with no option" with scenarios {
 
     """
 
-  with_tool(() => {
-    write_file("eye", eye)
-    expect run_command("pack eye small -e 2 --fill -9999").exit_code == 0
-    expect run_command("unpack small out") == CommandResult {}
-    expect read_file("out") == unpacked
-  })
+  expect_eye_comes_back(eye, unpacked, "--fill -9999")
 }
 
 test "a light wind doesn't come back as a fill of 0" with scenarios {
@@ -510,8 +513,7 @@ test "without --fill, pack warns of the first wind that looks like a mark" with 
     """
 
   expected = """
-    triangles with              before     after
-    any calm point                   0         0
+    {empty_table}
 
     0 kept exactly, 0 disturbed, 0 changed in type, 0 created, 0 erased
     largest error: 0.23
@@ -528,8 +530,7 @@ test "without --fill, pack warns of the first wind that looks like a mark" with 
 
 test "a mark has exactly the same number for both components" with scenarios {
   expected = """
-    triangles with              before     after
-    any calm point                   0         0
+    {empty_table}
 
     0 kept exactly, 0 disturbed, 0 changed in type, 0 created, 0 erased
     largest error: 0.0
@@ -545,33 +546,53 @@ test "a mark has exactly the same number for both components" with scenarios {
 }
 
 // The four marks, and numbers that are a digit or a sign away from being one.
-const near_marks: [Str; 10] = [
-  "-9999", "-999", "999", "9999", "99", "-99999", "998", "99.9", "-9999.1", "nan",
-]
+table NearMark      | word: Str | is_mark: Bool {
+  minus_four_nines  | "-9999"   | true
+  minus_three_nines | "-999"    | true
+  three_nines       | "999"     | true
+  four_nines        | "9999"    | true
+  two_nines         | "99"      | false
+  minus_five_nines  | "-99999"  | false
+  one_less          | "998"     | false
+  a_tenth_as_large  | "99.9"    | false
+  a_tenth_beyond    | "-9999.1" | false
+}
 
-type NearMark = Int where 0 <= it < 10
+type Place = twice(NearMark) | pair(NearMark, NearMark) | gap
 type SomeDecimals = Int where 1 <= it <= 4
 
+fn Place.components(self) -> (NearMark, NearMark)? {
+  match self {
+    :twice(both) => (both, both)
+    :pair(u, v) => (u, v)
+    :gap => none
+  }
+}
+
 test "pack warns exactly when there's a mark and no fill" (
-  picks: List<(NearMark, NearMark?)>,
+  places: List<Place>,
   width: Small,
   decimals: SomeDecimals,
   has_fill: Bool,
 ) with scenarios {
   var grid = "wind {width} 3 {decimals}\n", expected = ""
   for i in 0..3 * width {
-    (first, second) = picks.get(i) else (4, none)
-    other = second else first
-    (u, v) = (near_marks[first], near_marks[if max(first, other) == 9 { first } else { other }])
-    grid.add("{u},{v}{if (i + 1) % width == 0 { "\n" } else { " " }}")
-    if expected == "" and not has_fill and u == v and u is "-9999" | "-999" | "999" | "9999" {
-      expected = warning("{i % width},{i / width}", u)
+    place = places.get(i) else Place.twice(:two_nines)
+    if place.components() is some((u, v)) {
+      grid.add("{u.word},{v.word}")
+      if expected == "" and not has_fill and u == v and u.is_mark {
+        expected = warning("{i % width},{i / width}", u.word)
+      }
+    } else {
+      grid.add("nan,nan")
     }
+
+    grid.add(if (i + 1) % width == 0 { "\n" } else { " " })
   }
 
   with_tool(() => {
     write_file("grid", grid)
-    result = run_command("pack grid small -e 1{if has_fill { " --fill 5" } else { "" }}")
+    result = run_command("pack grid small -e 1 {if has_fill { "--fill 5" } else { "" }}")
     expect (result.exit_code, result.stderr) == (0, expected)
   })
 }
@@ -593,11 +614,7 @@ test "a grid with six decimals may have the fill -9999" with scenarios {
 
     """
 
-  with_tool(() => {
-    write_file("eye", eye)
-    expect run_command("pack eye small -e 2 --fill -9999").exit_code == 0
-    expect run_command("unpack small /dev/stdout") == CommandResult { stdout: unpacked }
-  })
+  expect_eye_comes_back(eye, unpacked, "--fill -9999")
 }
 
 test "compare takes a fill with nine digits on each side of the point" with scenarios {
@@ -620,8 +637,7 @@ test "compare takes a fill with nine digits on each side of the point" with scen
   expected = """
     hole 1,1 to 1,1: index 1 -> index 1
 
-    triangles with              before     after
-    any calm point                   0         0
+    {empty_table}
 
     0 kept exactly, 1 disturbed, 0 changed in type, 0 created, 0 erased
     missing winds: 3
@@ -633,7 +649,7 @@ test "compare takes a fill with nine digits on each side of the point" with scen
     before,
     after,
     CommandResult { exit_code: 1, stdout: expected },
-    " --fill {fill}",
+    "--fill {fill}",
   )
 }
 
@@ -761,8 +777,7 @@ test "a center on a cell's cut counts twice, and a new flat calm is listed" with
 
 test "a loosely spaced row keeps off its fill, within a limit that's rounded down" with scenarios {
   expected = """
-    triangles with              before     after
-    any calm point                   0         0
+    {empty_table}
 
     0 kept exactly, 0 disturbed, 0 changed in type, 0 created, 0 erased
     missing winds: 1
