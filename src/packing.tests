@@ -14,72 +14,83 @@ test "any grid passes the final check" (
   expect packing.decoded == rounding.round(grid, max_error)
 }
 
-test "a looser limit gives a smaller file" {
+// This is no rule. A limit near the speed of the wind can give a larger file.
+test "a strong storm's file shrinks as the limit grows from 0 to 0.5" {
   sizes = [0, 2, 10, 50].map(max_error => pack(stormy(60, 50), max_error).bytes.size)
   for i in 1..sizes.size { expect sizes[i] < sizes[i - 1] }
 }
 
-// A gentle slope from `u` and `v`, with noise of 0.3. It has two decimals.
-fn noisy_field(u: Int, v: Int, slope: Int, percent_missing: Int) -> Grid {
-  var noise = random.new(1), gaps = random.new(2)
-  winds: List<Wind?> = List.filled_by(200 * 200, i => {
-    (x, y) = (i % 200, i / 200)
-    wind = arrow(u + slope * y + noise.below(61) - 30, v + slope * x + noise.below(61) - 30)
-    if gaps.below(100) < percent_missing { none } else { wind }
+type Noise =
+  | even  // anything up to 0.3 either way, in hundredths
+  | bell  // a bell curve with a deviation of 0.3
+
+fn Noise.draw(self, edit rng: random.Rng) -> F64 {
+  match self {
+    :even => F64(rng.below(61) - 30) / 100.0
+    :bell => {
+      // The sum of twelve draws is close to a bell curve.
+      var sum = -6.0
+      for _ in 0..12 { sum += rng.float() }
+      0.3 * sum
+    }
+  }
+}
+
+// A noisy flow from `u` and `v`. They're in tenths, and `slope` is in thousandths a place.
+data Flow { u: Int, v: Int, slope: Int, decimals: Int, noise: Noise }
+
+// Adds noise to a speed, and rounds it to the flow's decimals.
+fn Flow.component(self, edit rng: random.Rng, thousandths: Int) -> Int {
+  speed = F64(thousandths) / 1000.0 + @noise.draw(edit rng)
+  (speed * F64(10.pow(@decimals))).round().to_int() else panic("it's small")
+}
+
+fn noisy_field(flow: Flow, width: Int, height: Int, percent_missing: Int) -> Grid {
+  var noise_rng = random.new(1), gap_rng = random.new(2)
+  winds: List<Wind?> = List.filled_by(width * height, i => {
+    u = flow.component(edit noise_rng, 100 * flow.u + flow.slope * (i / width))
+    v = flow.component(edit noise_rng, 100 * flow.v + flow.slope * (i % width))
+    if gap_rng.below(100) < percent_missing { none } else { arrow(u, v) }
   })
 
-  tiled_with_gaps(winds, 200, 200)
+  Grid { ..tiled_with_gaps(winds, width, height), decimals: flow.decimals }
+}
+
+// Returns the bits that the whole field takes at a limit of 0.5, and those that 5% gaps add.
+fn cost_of_gaps(flow: Flow, width: Int, height: Int) -> (Int, Int) {
+  limit = 10.pow(flow.decimals) / 2
+  whole = 8 * pack(noisy_field(flow, width, height, 0), limit).bytes.size
+  with_gaps = 8 * pack(noisy_field(flow, width, height, 5), limit).bytes.size
+  (whole, with_gaps - whole)
 }
 
 test "these fields with two decimals grow by at most a quarter for 5% gaps" {
-  (u, v, slope) = each((-840, 350, 0), (-500, -500, 5), (300, -2000, 20), (40, 20, 0))
-  whole = pack(noisy_field(u, v, slope, 0), 50).bytes.size
-  expect 4 * pack(noisy_field(u, v, slope, 5), 50).bytes.size <= 5 * whole
-}
-
-// Adds noise of 0.3 to a speed, and rounds it. The sum of twelve draws is close to a bell curve.
-fn noisy(edit rng: random.Rng, thousandths: Int, unit: Int) -> Int {
-  var noise = -6.0
-  for _ in 0..12 { noise += rng.float() }
-  ((F64(thousandths) / 1000.0 + 0.3 * noise) * F64(unit)).round().to_int() else panic("it's small")
-}
-
-// A flow from `u` and `v` with noise of 0.3. They're in tenths, and `slope` is in thousandths a
-// place.
-data Flow { u: Tenths, v: Tenths, slope: Slight, decimals: FewDecimals }
-type Tenths = Int where -200 <= it <= 200
-type FewDecimals = Int where 0 <= it <= 3
-
-fn packed_bits(flow: Flow, width: Int, height: Int, percent_missing: Int) -> Int {
-  var noise = random.new(1), gaps = random.new(2)
-  unit = 10.pow(flow.decimals)
-  winds: List<Wind?> = List.filled_by(width * height, i => {
-    u = noisy(edit noise, 100 * flow.u + flow.slope * (i / width), unit)
-    v = noisy(edit noise, 100 * flow.v + flow.slope * (i % width), unit)
-    if gaps.below(100) < percent_missing { none } else { arrow(u, v) }
-  })
-
-  grid = Grid { ..tiled_with_gaps(winds, width, height), decimals: flow.decimals }
-  8 * pack(grid, unit / 2).bytes.size
+  (u, v, slope) = each((-84, 35, 0), (-50, -50, 50), (30, -200, 200), (4, 2, 0))
+  (whole, growth) = cost_of_gaps(Flow { u, v, slope, decimals: 2, noise: :even }, 200, 200)
+  expect 4 * growth <= whole
 }
 
 fn expect_promised_cost(flow: Flow, width: Int, height: Int) {
-  whole = packed_bits(flow, width, height, 0)
-  growth = packed_bits(flow, width, height, 5) - whole
+  (whole, growth) = cost_of_gaps(flow, width, height)
   expect 4 * growth <= whole or 100 * growth <= 45 * width * height
 }
 
 test "5% gaps in a steady westerly with one decimal cost no more than is promised" {
-  expect_promised_cost(Flow { u: 100, v: 0, slope: 0, decimals: 1 }, 600, 600)
+  expect_promised_cost(Flow { u: 100, v: 0, slope: 0, decimals: 1, noise: :bell }, 600, 600)
 }
 
+type Tenths = Int where -200 <= it <= 200
+type FewDecimals = Int where 0 <= it <= 3
 type Shape = Int where 0 <= it <= 4
 
 test "5% gaps add at most a quarter, or 0.45 bits a place if that's more" (
-  flow: Flow,
+  u: Tenths,
+  v: Tenths,
+  slope: Slight,
+  decimals: FewDecimals,
   shape: Shape,
 ) {
   set_time_limit(120s)
   width = [317, 1, 3, 10_000, 100_000][shape]
-  expect_promised_cost(flow, width, 100_000.ceil_div(width))
+  expect_promised_cost(Flow { u, v, slope, decimals, noise: :bell }, width, 100_000.ceil_div(width))
 }
