@@ -30,14 +30,30 @@ test "any winds keep their centers" (
   expect_faithful(tiled(winds, width, height), max_error, Int(stretch) + 1)
 }
 
-// A drift keeps most winds off the centers, so that they're free to move toward one.
-test "light winds keep their centers" (seed: u32, width: Small, max_error: Small, stretch: u8) {
+// Draws a spread and a drift below those given, and then winds within them. The drift keeps most
+// winds off the centers, so that they're free to move toward one.
+fn light_winds(
+  seed: u32,
+  width: Int,
+  height: Int,
+  spreads: Int = 40,
+  drifts: Int = 15,
+  has_gaps: Bool = false,
+) -> Grid {
   var rng = random.new(seed)
-  (spread, drift) = (2 + rng.below(20), rng.below(10))
-  winds =
-    List.filled_by(width * 12, _ => { arrow(rng.below(spread) - drift, rng.below(spread) - drift) })
+  (spread, drift) = (2 + rng.below(spreads), rng.below(drifts))
+  rarity: Int? = if has_gaps { 2 + rng.below(8) } else { none }
+  winds: List<Wind?> = List.filled_by(width * height, _ => {
+    if rarity is some(one_in) and rng.below(one_in) == 0 { return none }
+    arrow(rng.below(spread) - drift, rng.below(spread) - drift)
+  })
 
-  expect_faithful(tiled(winds, width, 12), max_error, Int(stretch) + 1)
+  tiled_with_gaps(winds, width, height)
+}
+
+test "light winds keep their centers" (seed: u32, width: Small, max_error: Small, stretch: u8) {
+  grid = light_winds(seed, width, 12, spreads: 20, drifts: 10)
+  expect_faithful(grid, max_error, Int(stretch) + 1)
 }
 
 test "a storm survives a limit at which plain rounding loses it" {
@@ -90,17 +106,7 @@ test "light winds put no center into a hole, and take none out" (
   max_error: Small,
   stretch: u8,
 ) {
-  var rng = random.new(seed)
-  (spread, drift, rarity) = (2 + rng.below(40), rng.below(15), 2 + rng.below(8))
-  winds: List<Wind?> = List.filled_by(14 * 14, _ => {
-    if rng.below(rarity) == 0 {
-      none
-    } else {
-      arrow(rng.below(spread) - drift, rng.below(spread) - drift)
-    }
-  })
-
-  expect_faithful(tiled_with_gaps(winds, 14, 14), max_error, Int(stretch) + 1)
+  expect_faithful(light_winds(seed, 14, 14, has_gaps: true), max_error, Int(stretch) + 1)
 }
 
 // The gaps in the corners leave no whole triangle, so only the hole can hold the winds back.
@@ -140,10 +146,7 @@ test "winds near the fill keep their centers, and none lands on it" (
   max_error: Small,
   stretch: u8,
 ) {
-  var rng = random.new(seed)
-  (spread, drift) = (2 + rng.below(40), rng.below(15))
-  winds = List.filled_by(14 * 14, _ => arrow(rng.below(spread) - drift, rng.below(spread) - drift))
-  grid = with_fill(tiled(winds, 14, 14), fill)
+  grid = with_fill(light_winds(seed, 14, 14), fill)
   rounded = round_in_stretches(grid, max_error, Int(stretch) + 1)
   expect rounded.fill == grid.fill
   expect rounded.winds.all(sample => sample.u != fill and sample.v != fill)
