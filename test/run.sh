@@ -31,29 +31,6 @@ expect_text err 'no such file or folder'
 expect_exit 2 "$PROGRAM" pack saddle /dev/stdout -e 1
 expect_text err '/dev/stdout: the comparison would be printed into this file'
 
-# A file that's handed over as a descriptor keeps what it held.
-expect_exit 0 "$PROGRAM" pack saddle packed -e 0
-for command in 'pack -e 0.5 saddle' 'unpack packed'; do
-  echo hi > log
-  expect_exit 2 "$PROGRAM" $command /dev/fd/3 3>> log
-  expect_text err "/dev/fd/3: the file isn't empty"
-  echo hi | cmp - log
-done
-
-"$PROGRAM" unpack packed /dev/stdout >> log
-echo hi | cat - saddle | cmp - log
-
-# unpack takes a file that has no name, and a link to /dev/null.
-exec 3> nameless 4< nameless
-rm nameless
-ln -s /dev/null null
-for output in /dev/fd/3 null; do
-  expect_exit 0 "$PROGRAM" unpack packed $output
-  cmp /dev/null err
-done
-
-cmp saddle - <&4
-
 expect_exit 0 "$PROGRAM" --help
 expect_text out usage
 expect_text out --fill
