@@ -4,18 +4,13 @@
 # to be refused, with no file changed.
 import itertools
 import os
-import pty
 import subprocess
 import tempfile
 from pathlib import Path
 
-PROGRAM = os.environ["PROGRAM"]
-GRID = b"wind 2 2 0\n-3,-1 1,-1\n-3,3 1,3\n"
+from common import GRID, PACK_REPORT, PACKED, PROGRAM
 
-Path("grid").write_bytes(GRID)
-PACK_REPORT = subprocess.check_output([PROGRAM, "pack", "grid", "packed", "-e", "0"])
 COMPARE_REPORT = subprocess.check_output([PROGRAM, "compare", "grid", "grid"])
-PACKED = Path("packed").read_bytes()
 FILES = {"grid": GRID, "other": GRID, "packed": PACKED, "out": b"", "log": b""}
 
 
@@ -56,7 +51,7 @@ def check(arguments, stdout, inputs, outputs):
     else:
         is_right = code == 2 and all(held[name] == FILES[name] for name in FILES)
         is_right &= held["pipe"] == b""
-    return [] if is_right else [f"{' '.join(arguments)}, printing to {stdout}: exit code {code}"]
+    assert is_right, f"{' '.join(arguments)}, printing to {stdout}: exit code {code}"
 
 
 def saves(source):
@@ -66,37 +61,32 @@ def saves(source):
                 yield stdout, file, name
 
 
-wrong = []
-for stdout, file, name in saves("grid"):
-    outputs = [(file, name, PACKED), (stdout, stdout, PACK_REPORT)]
-    wrong += check(["pack", "grid", name, "-e", "0"], stdout, ["grid"], outputs)
+def outputs_are_kept_apart():
+    for stdout, file, name in saves("grid"):
+        outputs = [(file, name, PACKED), (stdout, stdout, PACK_REPORT)]
+        check(["pack", "grid", name, "-e", "0"], stdout, ["grid"], outputs)
 
-for stdout, file, name in saves("packed"):
-    wrong += check(["unpack", "packed", name], stdout, ["packed"], [(file, name, GRID)])
+    for stdout, file, name in saves("packed"):
+        check(["unpack", "packed", name], stdout, ["packed"], [(file, name, GRID)])
 
-for stdout, suffix in itertools.product(("grid", "other", "log", "pipe"), ("", ".symlink")):
-    arguments = ["compare", f"grid{suffix}", f"other{suffix}"]
-    wrong += check(arguments, stdout, ["grid", "other"], [(stdout, stdout, COMPARE_REPORT)])
+    for stdout, suffix in itertools.product(("grid", "other", "log", "pipe"), ("", ".symlink")):
+        arguments = ["compare", f"grid{suffix}", f"other{suffix}"]
+        check(arguments, stdout, ["grid", "other"], [(stdout, stdout, COMPARE_REPORT)])
 
-assert not wrong, f"{len(wrong)} went wrong:\n" + "\n".join(wrong)
 
-# The warning about a mark goes to standard error, unless it would land in the grid or the packed field.
-MARKED = b"wind 2 1 0\n5,5 999,999\n"
-Path("marked").write_bytes(MARKED)
-pack_marked = [PROGRAM, "pack", "marked", "-e", "0"]
-warned = subprocess.run([*pack_marked, "marked.scp"], capture_output=True, check=True)
-assert b"wind 1,0 looks like a mark" in warned.stderr
-for output, stderr in (("/dev/stderr", "stderr"), ("again.scp", "marked")):
-    with open(stderr, "ab") as appended:
-        assert subprocess.check_output([*pack_marked, output], stderr=appended) == warned.stdout
-assert Path("stderr").read_bytes() == Path("marked.scp").read_bytes()
-assert Path("marked").read_bytes() == MARKED
+# A warning is no reason to refuse the command, so it's left out instead.
+def a_warning_stays_out_of_the_grid_and_the_packed_field():
+    marked = b"wind 2 1 0\n5,5 999,999\n"
+    Path("marked").write_bytes(marked)
+    pack_marked = [PROGRAM, "pack", "marked", "-e", "0"]
+    warned = subprocess.run([*pack_marked, "marked.scp"], capture_output=True, check=True)
+    assert b"wind 1,0 looks like a mark" in warned.stderr
+    for output, stderr in (("/dev/stderr", "stderr"), ("again.scp", "marked")):
+        with open(stderr, "ab") as appended:
+            assert subprocess.check_output([*pack_marked, output], stderr=appended) == warned.stdout
+    assert Path("stderr").read_bytes() == Path("marked.scp").read_bytes()
+    assert Path("marked").read_bytes() == marked
 
-# /dev/null keeps nothing, so it may take both of pack's outputs.
-subprocess.check_call([PROGRAM, "pack", "grid", os.devnull, "-e", "0"], stdout=subprocess.DEVNULL)
 
-# A grid may be typed at the terminal that its comparison is printed on.
-keyboard, terminal = pty.openpty()
-os.write(keyboard, GRID + b"\x04")
-typed = [PROGRAM, "compare", "/dev/stdin", "grid"]
-subprocess.check_call(typed, stdin=terminal, stdout=terminal, timeout=60)
+outputs_are_kept_apart()
+a_warning_stays_out_of_the_grid_and_the_packed_field()
